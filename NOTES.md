@@ -1,0 +1,14 @@
+# Notes
+
+## Open questions about the spec
+- **Which of several equally wide gaps is the widest?** SPEC.md doesn't say, and on evenly spaced keys no answer can both depend on the keys alone and turn with the map. So `widest_gap` takes a position, 0 by default, and picks the first that starts at it or clockwise of it. That position is the query that has to be rotated with the map. `covering_arc` leaves out that same gap.
+- **Does an arc include its ends?** Here it includes both, so an arc from a key to the same key is one position and not the whole circle. An arc can also be given by its number of positions, which may be none or all.
+
+## Rules that must always hold
+1. Keys that differ by whole periods are the same key, and changing one key leaves the others alone.
+2. The next entry in a direction skips no key, and the nearest entry is the closest one, with a tie going clockwise.
+3. An arc gives every entry on it exactly once, in order, and no other, even across zero.
+4. The gaps between neighbors in a nonempty map add up to exactly one period.
+5. The widest gap is empty, no gap is wider, and no arc that holds every key is shorter than the covering arc, whatever was put or removed before.
+6. Rotating or mirroring moves every entry and loses none, and rotating the map and a query together rotates the answer.
+7. No key, period or rotation is too large or too negative to give the right answer.
