@@ -1,0 +1,39 @@
+// Arithmetic on the positions of a circle, which run from 0 to period - 1. No step here goes past
+// the period, so even the largest one can't overflow.
+
+pub type Period = Int where it >= 1
+pub type Distance = Int where it >= 0
+
+// Clockwise is the direction in which positions increase.
+pub type Direction = clockwise | counterclockwise
+
+pub fn Direction.opposite(self) -> Direction {
+  match self {
+    :clockwise => :counterclockwise
+    :counterclockwise => :clockwise
+  }
+}
+
+pub data Circle { period: Period }
+
+pub fn Circle.has(self, position: Int) -> Bool { 0 <= position < @period }
+
+// Returns the position that's a whole number of periods away from `key`.
+pub fn Circle.wrap(self, key: Int) -> Int { key.floor_mod(@period) }
+
+// Returns how far it is from `start` to `end`, which is 0 if they're the same.
+pub fn Circle.distance(self, start: Int, end: Int, direction: Direction) -> Distance {
+  require @has(start), @has(end)
+
+  difference = if direction == :clockwise { end - start } else { start - end }
+  if difference < 0 { difference + @period } else { difference }
+}
+
+// Returns the position that's reached by going up to one whole turn from `start`.
+pub fn Circle.advance(self, start: Int, distance: Int, direction: Direction) -> Int {
+  require @has(start), 0 <= distance <= @period
+
+  // Going some way clockwise is the same as going the rest of a turn counterclockwise.
+  back = if direction == :clockwise { @period - distance } else { distance }
+  if start < back { start - back + @period } else { start - back }
+}
