@@ -1,0 +1,55 @@
+// Makes the same changes to a CircleMap and to the model, and compares their answers.
+
+import circle_map { CircleMap, Period }
+import ./model { Model }
+
+// `remove_stored` picks a key that's in the map, which `remove` seldom does on a large circle.
+type Step = put(Int, Int) | remove(Int) | remove_stored(u8) | overwrite(Int, Int)
+
+fn take_step(edit map: CircleMap<Int>, edit model: Model, step: Step) {
+  match step {
+    :put(key, value) => expect map.put(key, value) == model.put(key, value)
+    :remove(key) => expect map.remove(key) == model.remove(key)
+    :remove_stored(pick) => {
+      keys = model.entries.keys()
+      if not keys.is_empty() {
+        take_step(edit map, edit model, :remove(keys[pick % keys.size]))
+      }
+    }
+    :overwrite(key, new_value) => {
+      if edit map.get(key) is some(value) { value = new_value }
+      if model.get(key) is not none { _ = model.put(key, new_value) }
+    }
+  }
+}
+
+fn compare_at(map: CircleMap<Int>, model: Model, key: Int) {
+  expect map.size() == model.entries.size and map.is_empty() == model.entries.is_empty()
+  expect map.wrap(key) == model.wrap(key)
+  expect map.get(key) == model.get(key)
+  expect map.has(key) == (model.get(key) is not none)
+}
+
+fn run(period: Period, steps: [(Step, Int)]) {
+  var map = CircleMap<Int>.new(period), model = Model { period }
+  for (step, probe) in steps {
+    take_step(edit map, edit model, step)
+    compare_at(map, model, probe)
+  }
+
+  for key, _ in model.entries { compare_at(map, model, key) }
+}
+
+type SmallPeriod = Int where 1 <= it <= 12
+
+test "a crowded circle agrees with the model" (period: SmallPeriod, steps: List<(Step, Int)>) {
+  run(period, steps)
+}
+
+test "a circle of any size agrees with the model" (period: Period, steps: List<(Step, Int)>) {
+  run(period, steps)
+}
+
+test "the largest circle agrees with the model" (steps: List<(Step, Int)>) {
+  run(Int.max_value(), steps)
+}
