@@ -11,6 +11,12 @@ import ./ring { Ring }
 // The number of positions around the circle, which is at least 1.
 pub type Period = circle.Period
 
+// Either `:clockwise`, in which keys increase, or `:counterclockwise`.
+pub type Direction = circle.Direction
+
+// A key and its value. The value is borrowed from the map.
+pub data Entry<V: Owned> { key: Int, value: read V }
+
 pub type CircleMap<V: Owned> { ring: Ring<V> }
 
 // Returns an empty map. To check a period that comes from outside, use `Period.of(n)`.
@@ -35,6 +41,16 @@ pub fn CircleMap.is_empty(self) -> Bool { @size() == 0 }
 // Returns the same key as a number from 0 to period - 1.
 pub fn CircleMap.wrap(self, key: Int) -> Int { @ring.circle.wrap(key) }
 
+// Returns how far it is from `start` to `end` in one direction, which is 0 if they're the same key.
+pub fn CircleMap.distance(self, start: Int, end: Int, direction: Direction = :clockwise) -> Int {
+  @ring.circle.distance(@wrap(start), @wrap(end), direction)
+}
+
+// Returns how far apart two keys are, by the shorter way round.
+pub fn CircleMap.separation(self, a: Int, b: Int) -> Int {
+  min(@distance(a, b, :clockwise), @distance(a, b, :counterclockwise))
+}
+
 pub fn CircleMap.has(self, key: Int) -> Bool { @ring.has(@wrap(key)) }
 
 // Returns the value itself and not a copy, so `if edit map.get(key) is some(value)` can change it.
@@ -45,3 +61,23 @@ pub fn CircleMap.put(edit self, key: Int, take value: V) -> V? { @ring.put(@wrap
 
 // Removes a key and returns its value, or returns none if the key isn't in the map.
 pub fn CircleMap.remove(edit self, key: Int) -> V? { @ring.remove(@wrap(key)) }
+
+// Returns the entry at `key`, or else the next one in a direction. It's none if the map is empty.
+pub fn CircleMap.at_or_next(self, key: Int, direction: Direction = :clockwise) -> Entry<V>? {
+  found = try @ring.seek(@wrap(key), direction)
+  Entry { key: found.key, value: found.value }
+}
+
+// Returns the first entry past `key` in a direction. It's none if the map is empty. An entry at
+// `key` itself is a whole turn away, so it's returned only if there's no other.
+pub fn CircleMap.next(self, key: Int, direction: Direction = :clockwise) -> Entry<V>? {
+  @at_or_next(@ring.circle.advance(@wrap(key), 1, direction), direction)
+}
+
+// Returns the entry that's closest to `key`, or the one clockwise of it if two are equally close.
+// It's none if the map is empty.
+pub fn CircleMap.nearest(self, key: Int) -> Entry<V>? {
+  ahead = try @at_or_next(key, :clockwise)
+  behind = try @at_or_next(key, :counterclockwise)
+  if @distance(key, ahead.key) <= @distance(behind.key, key) { ahead } else { behind }
+}

@@ -1,7 +1,7 @@
 // Values in numbered slots around a circle.
 
-import sorted { SortedMap }
-import ./circle { Circle }
+import sorted { Entry, SortedMap }
+import ./circle { Circle, Direction }
 
 pub type Ring<V: Owned> { pub readonly circle: Circle, values: SortedMap<Int, V> }
 
@@ -20,3 +20,11 @@ pub fn Ring.put(edit self, slot: Int, take value: V) -> V? {
 }
 
 pub fn Ring.remove(edit self, slot: Int) -> V? { @values.remove(slot) }
+
+// Returns the first entry that's met on going round from `slot`, which may be the one at `slot`.
+pub fn Ring.seek(self, slot: Int, direction: Direction) -> read Entry<Int, V>? {
+  match direction {
+    :clockwise => @values.iter().at_least(slot).first() else @values.first()
+    :counterclockwise => @values.iter().at_most(slot).descending().first() else @values.last()
+  }
+}

@@ -1,6 +1,6 @@
 // Makes the same changes to a CircleMap and to the model, and compares their answers.
 
-import circle_map { CircleMap, Period }
+import circle_map { CircleMap, Direction, Entry, Period }
 import ./model { Model }
 
 // `remove_stored` picks a key that's in the map, which `remove` seldom does on a large circle.
@@ -23,18 +23,39 @@ fn take_step(edit map: CircleMap<Int>, edit model: Model, step: Step) {
   }
 }
 
+fn pair(entry: Entry<Int>) -> (Int, Int) { (entry.key, entry.value) }
+
+fn sign_of(direction: Direction) -> Int {
+  if direction == :clockwise { 1 } else { -1 }
+}
+
 fn compare_at(map: CircleMap<Int>, model: Model, key: Int) {
   expect map.size() == model.entries.size and map.is_empty() == model.entries.is_empty()
   expect map.wrap(key) == model.wrap(key)
   expect map.get(key) == model.get(key)
   expect map.has(key) == (model.get(key) is not none)
+  expect map.nearest(key).map(pair) == model.nearest(key)
+  for direction in Direction.all {
+    sign = sign_of(direction)
+    expect map.at_or_next(key, direction).map(pair) == model.lap(key, sign).first()
+    expect map.next(key, direction).map(pair) == model.next(key, sign)
+  }
 }
 
-fn run(period: Period, steps: [(Step, Int)]) {
+fn compare_between(map: CircleMap<Int>, model: Model, start: Int, end: Int) {
+  expect map.separation(start, end) == model.separation(start, end)
+  for direction in Direction.all {
+    sign = sign_of(direction)
+    expect map.distance(start, end, direction) == model.distance(start, end, sign)
+  }
+}
+
+fn run(period: Period, steps: [(Step, Int, Int)]) {
   var map = CircleMap<Int>.new(period), model = Model { period }
-  for (step, probe) in steps {
+  for (step, start, end) in steps {
     take_step(edit map, edit model, step)
-    compare_at(map, model, probe)
+    compare_at(map, model, start)
+    compare_between(map, model, start, end)
   }
 
   for key, _ in model.entries { compare_at(map, model, key) }
@@ -42,14 +63,14 @@ fn run(period: Period, steps: [(Step, Int)]) {
 
 type SmallPeriod = Int where 1 <= it <= 12
 
-test "a crowded circle agrees with the model" (period: SmallPeriod, steps: List<(Step, Int)>) {
+test "a crowded circle agrees with the model" (period: SmallPeriod, steps: List<(Step, Int, Int)>) {
   run(period, steps)
 }
 
-test "a circle of any size agrees with the model" (period: Period, steps: List<(Step, Int)>) {
+test "a circle of any size agrees with the model" (period: Period, steps: List<(Step, Int, Int)>) {
   run(period, steps)
 }
 
-test "the largest circle agrees with the model" (steps: List<(Step, Int)>) {
+test "the largest circle agrees with the model" (steps: List<(Step, Int, Int)>) {
   run(Int.max_value(), steps)
 }

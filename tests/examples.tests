@@ -23,3 +23,26 @@ test "a value can be changed in place" {
 }
 
 expect Period.of(0) is none and Period.of(-360) is none and Period.of(1) == 1
+
+test "the next entry is found across zero, in either direction" {
+  map = compass()
+  expect map.next(350)?.key == 10 and map.at_or_next(350)?.key == 350
+  expect map.next(10, :counterclockwise)?.key == 350
+  expect map.at_or_next(5, :counterclockwise)?.value == "buoy"
+}
+
+test "a lone entry is its own neighbor" {
+  map = CircleMap<Text>.of_pairs(each(1, 2, 360), [(0, "north")])
+  expect map.next(0)?.key == 0 and map.next(0, :counterclockwise)?.key == 0
+}
+
+test "a tie for nearest goes clockwise" {
+  map = compass()
+  expect map.nearest(0)?.key == 10 and map.nearest(-1)?.key == 350
+  expect map.nearest(50)?.key == 90 and map.nearest(220)?.key == 350
+}
+
+test "an empty map has no next or nearest entry" {
+  map = CircleMap<Text>.new(360)
+  expect map.next(0) is none and map.at_or_next(0) is none and map.nearest(0) is none
+}

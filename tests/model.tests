@@ -10,3 +10,27 @@ pub fn Model.get(self, key: Int) -> Int? { @entries.get(@wrap(key)) }
 pub fn Model.put(edit self, key: Int, value: Int) -> Int? { @entries.put(@wrap(key), value) }
 
 pub fn Model.remove(edit self, key: Int) -> Int? { @entries.swap_remove(@wrap(key)) }
+
+// The direction is given as a sign, which is 1 for clockwise and -1 for counterclockwise.
+pub fn Model.distance(self, start: Int, end: Int, sign: Int) -> Int {
+  @wrap((i128(end) - start) * sign)
+}
+
+pub fn Model.separation(self, a: Int, b: Int) -> Int {
+  min(@distance(a, b, 1), @distance(a, b, -1))
+}
+
+// Every entry, in the order that they're met on going round from `start`.
+pub fn Model.lap(self, start: Int, sign: Int) -> List<(Int, Int)> {
+  @entries.map((key, value) => (key, value)).sorted_by(((key, _)) => @distance(start, key, sign))
+}
+
+pub fn Model.next(self, start: Int, sign: Int) -> (Int, Int)? {
+  lap = @lap(start, sign)
+  lap.first_where(((key, _)) => key != @wrap(start)) else lap.first()
+}
+
+pub fn Model.nearest(self, target: Int) -> (Int, Int)? {
+  // The lap is clockwise, and the first of those that tie is chosen.
+  @lap(target, 1).min_by(((key, _)) => @separation(target, key))
+}
