@@ -6,6 +6,7 @@
 pub module
 
 import ./circle { Circle }
+import ./frame { Frame }
 import ./ring { Ring }
 
 // The number of positions around the circle, which is at least 1.
@@ -17,11 +18,11 @@ pub type Direction = circle.Direction
 // A key and its value. The value is borrowed from the map.
 pub data Entry<V: Owned> { key: Int, value: read V }
 
-pub type CircleMap<V: Owned> { ring: Ring<V> }
+pub type CircleMap<V: Owned> { ring: Ring<V>, frame: Frame } where ring.circle == frame.circle
 
 // Returns an empty map. To check a period that comes from outside, use `Period.of(n)`.
 pub fn CircleMap.new(period: Period) -> CircleMap<V> {
-  CircleMap { ring: Ring.new(Circle { period }) }
+  CircleMap { ring: Ring.new(Circle { period }), frame: Frame.new(Circle { period }) }
 }
 
 // Returns a map of these keys and values. If a key comes up twice, its later value is kept.
@@ -51,21 +52,23 @@ pub fn CircleMap.separation(self, a: Int, b: Int) -> Int {
   min(@distance(a, b, :clockwise), @distance(a, b, :counterclockwise))
 }
 
-pub fn CircleMap.has(self, key: Int) -> Bool { @ring.has(@wrap(key)) }
+pub fn CircleMap.has(self, key: Int) -> Bool { @ring.has(@frame.slot_of(key)) }
 
 // Returns the value itself and not a copy, so `if edit map.get(key) is some(value)` can change it.
-pub fn CircleMap.get(self, key: Int) -> edit V? { @ring.get(@wrap(key)) }
+pub fn CircleMap.get(self, key: Int) -> edit V? { @ring.get(@frame.slot_of(key)) }
 
 // Sets the value of a key. Returns the value that it replaces, or none if the key is new.
-pub fn CircleMap.put(edit self, key: Int, take value: V) -> V? { @ring.put(@wrap(key), value) }
+pub fn CircleMap.put(edit self, key: Int, take value: V) -> V? {
+  @ring.put(@frame.slot_of(key), value)
+}
 
 // Removes a key and returns its value, or returns none if the key isn't in the map.
-pub fn CircleMap.remove(edit self, key: Int) -> V? { @ring.remove(@wrap(key)) }
+pub fn CircleMap.remove(edit self, key: Int) -> V? { @ring.remove(@frame.slot_of(key)) }
 
 // Returns the entry at `key`, or else the next one in a direction. It's none if the map is empty.
 pub fn CircleMap.at_or_next(self, key: Int, direction: Direction = :clockwise) -> Entry<V>? {
-  found = try @ring.seek(@wrap(key), direction)
-  Entry { key: found.key, value: found.value }
+  found = try @ring.seek(@frame.slot_of(key), @frame.slot_direction(direction))
+  Entry { key: @frame.key_of(found.key), value: found.value }
 }
 
 // Returns the first entry past `key` in a direction. It's none if the map is empty. An entry at
@@ -81,3 +84,11 @@ pub fn CircleMap.nearest(self, key: Int) -> Entry<V>? {
   behind = try @at_or_next(key, :counterclockwise)
   if @distance(key, ahead.key) <= @distance(behind.key, key) { ahead } else { behind }
 }
+
+// Moves every entry clockwise by `amount`, or counterclockwise if that's negative. It takes
+// constant time.
+pub fn CircleMap.rotate(edit self, amount: Int) { @frame = @frame.rotated(amount) }
+
+// Moves the entry at `axis + n` to `axis - n`, for every n. It takes constant time. For an axis
+// that's halfway between `a` and `a + 1`, call `mirror(a)` and then `rotate(1)`.
+pub fn CircleMap.mirror(edit self, axis: Int = 0) { @frame = @frame.mirrored(axis) }

@@ -4,7 +4,13 @@ import circle_map { CircleMap, Direction, Entry, Period }
 import ./model { Model }
 
 // `remove_stored` picks a key that's in the map, which `remove` seldom does on a large circle.
-type Step = put(Int, Int) | remove(Int) | remove_stored(u8) | overwrite(Int, Int)
+type Step =
+  | put(Int, Int)
+  | remove(Int)
+  | remove_stored(u8)
+  | overwrite(Int, Int)
+  | rotate(Int)
+  | mirror(Int)
 
 fn take_step(edit map: CircleMap<Int>, edit model: Model, step: Step) {
   match step {
@@ -19,6 +25,14 @@ fn take_step(edit map: CircleMap<Int>, edit model: Model, step: Step) {
     :overwrite(key, new_value) => {
       if edit map.get(key) is some(value) { value = new_value }
       if model.get(key) is not none { _ = model.put(key, new_value) }
+    }
+    :rotate(amount) => {
+      map.rotate(amount)
+      model.rotate(amount)
+    }
+    :mirror(axis) => {
+      map.mirror(axis)
+      model.mirror(axis)
     }
   }
 }

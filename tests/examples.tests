@@ -46,3 +46,38 @@ test "an empty map has no next or nearest entry" {
   map = CircleMap<Text>.new(360)
   expect map.next(0) is none and map.at_or_next(0) is none and map.nearest(0) is none
 }
+
+test "rotating moves every entry" {
+  var map = compass()
+  map.rotate(each(20, 380, -340))
+  expect map.get(10) == "buoy" and map.get(30) == "light" and map.get(110) == "pier"
+  expect not map.has(350)
+}
+
+test "mirroring swaps the two sides of the axis" {
+  var map = compass()
+  map.mirror(90)
+  expect map.get(190) == "buoy" and map.get(170) == "light" and map.get(90) == "pier"
+}
+
+test "a tie still goes clockwise in a mirrored map" {
+  var map = compass()
+  map.mirror()
+  expect map.nearest(0)?.key == 10 and map.nearest(0)?.value == "buoy"
+}
+
+test "a mirror and a rotation by one make an axis between two positions" {
+  var map = CircleMap<Text>.of_pairs(12, [(3, "left"), (4, "right")])
+  map.mirror(3)
+  map.rotate(1)
+  expect map.get(4) == "left" and map.get(3) == "right"
+}
+
+test "the extremes of Int are keys, rotations and axes like any others" {
+  var map = CircleMap<Text>.of_pairs(Int.max_value(), [(Int.min_value(), "last")])
+  expect map.next(Int.max_value())?.key == Int.max_value() - 1
+  map.rotate(Int.min_value())
+  expect map.get(-2) == "last"
+  map.mirror(Int.min_value())
+  expect map.get(0) == "last"
+}

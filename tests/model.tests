@@ -11,6 +11,14 @@ pub fn Model.put(edit self, key: Int, value: Int) -> Int? { @entries.put(@wrap(k
 
 pub fn Model.remove(edit self, key: Int) -> Int? { @entries.swap_remove(@wrap(key)) }
 
+pub fn Model.rotate(edit self, amount: Int) {
+  @entries = Map.of_pairs(@entries.map((key, value) => (@wrap(i128(key) + amount), value)))
+}
+
+pub fn Model.mirror(edit self, axis: Int) {
+  @entries = Map.of_pairs(@entries.map((key, value) => (@wrap(i128(axis) * 2 - key), value)))
+}
+
 // The direction is given as a sign, which is 1 for clockwise and -1 for counterclockwise.
 pub fn Model.distance(self, start: Int, end: Int, sign: Int) -> Int {
   @wrap((i128(end) - start) * sign)

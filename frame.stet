@@ -1,0 +1,33 @@
+// Says which slot each key is stored in. Rotating or mirroring a map changes only this, which is
+// why neither has to touch an entry.
+
+import ./circle { Circle, Direction }
+
+// Key 0 is in the slot `zero`, and the keys increase from there in the direction `ascending`.
+pub type Frame { pub readonly circle: Circle, zero: Int, ascending: Direction }
+  where circle.has(zero)
+
+pub fn Frame.new(circle: Circle) -> Frame { Frame { circle, zero: 0, ascending: :clockwise } }
+
+pub fn Frame.slot_of(self, key: Int) -> Int {
+  @circle.advance(@zero, @circle.wrap(key), @ascending)
+}
+
+pub fn Frame.key_of(self, slot: Int) -> Int { @circle.distance(@zero, slot, @ascending) }
+
+// Returns the way to go through the slots, in order to go through the keys in `direction`.
+pub fn Frame.slot_direction(self, direction: Direction) -> Direction {
+  if direction == :clockwise { @ascending } else { @ascending.opposite() }
+}
+
+// Returns the frame in which each slot's key is greater by `amount`.
+pub fn Frame.rotated(self, amount: Int) -> Frame {
+  Frame { ..self, zero: @circle.advance(@zero, @circle.wrap(amount), @ascending.opposite()) }
+}
+
+// Returns the frame in which each slot's key is as far from `axis` as it was, on the other side.
+pub fn Frame.mirrored(self, axis: Int) -> Frame {
+  // The new key 0 is the old key 2 * axis.
+  zero = @circle.advance(@slot_of(axis), @circle.wrap(axis), @ascending)
+  Frame { circle: @circle, zero, ascending: @ascending.opposite() }
+}
