@@ -7,10 +7,13 @@ pub module
 
 import ./circle { Circle }
 import ./frame { Frame }
-import ./ring { Ring }
+import ./ring { Ring, Walk }
 
 // The number of positions around the circle, which is at least 1.
 pub type Period = circle.Period
+
+// A number of steps around the circle, which is never negative.
+pub type Distance = circle.Distance
 
 // Either `:clockwise`, in which keys increase, or `:counterclockwise`.
 pub type Direction = circle.Direction
@@ -43,12 +46,17 @@ pub fn CircleMap.is_empty(self) -> Bool { @size() == 0 }
 pub fn CircleMap.wrap(self, key: Int) -> Int { @ring.circle.wrap(key) }
 
 // Returns how far it is from `start` to `end` in one direction, which is 0 if they're the same key.
-pub fn CircleMap.distance(self, start: Int, end: Int, direction: Direction = :clockwise) -> Int {
+pub fn CircleMap.distance(
+  self,
+  start: Int,
+  end: Int,
+  direction: Direction = :clockwise,
+) -> Distance {
   @ring.circle.distance(@wrap(start), @wrap(end), direction)
 }
 
 // Returns how far apart two keys are, by the shorter way round.
-pub fn CircleMap.separation(self, a: Int, b: Int) -> Int {
+pub fn CircleMap.separation(self, a: Int, b: Int) -> Distance {
   min(@distance(a, b, :clockwise), @distance(a, b, :counterclockwise))
 }
 
@@ -83,6 +91,40 @@ pub fn CircleMap.nearest(self, key: Int) -> Entry<V>? {
   ahead = try @at_or_next(key, :clockwise)
   behind = try @at_or_next(key, :counterclockwise)
   if @distance(key, ahead.key) <= @distance(behind.key, key) { ahead } else { behind }
+}
+
+// An iterator over some of a map's entries. The map can't be changed while it's in use.
+pub type Entries<V: Owned> { walk: Walk<V>, frame: Frame }
+
+pub Entries<V> is Iterator {
+  fn next(edit self) -> Entry<V>? {
+    found = try @walk.next()
+    Entry { key: @frame.key_of(found.key), value: found.value }
+  }
+}
+
+// Returns every entry, in the order that they're met on going once round from `start`.
+pub fn CircleMap.iter(self, start: Int = 0, direction: Direction = :clockwise) -> Entries<V> {
+  @sweep(start, @period(), direction)
+}
+
+// Returns the entries from `start` to `end` in order, including any at either end. If the two are
+// the same key, as 0 and 360 are on a compass, the arc is that one position.
+pub fn CircleMap.arc(self, start: Int, end: Int, direction: Direction = :clockwise) -> Entries<V> {
+  @sweep(start, @distance(start, end, direction) + 1, direction)
+}
+
+// Returns the entries that are less than `length` from `start` in a direction, in order. So a
+// length of 0 gives none, and a length of a period or more gives each entry once.
+pub fn CircleMap.sweep(
+  self,
+  start: Int,
+  length: Distance,
+  direction: Direction = :clockwise,
+) -> Entries<V> {
+  count = min(length, @period())
+  walk = @ring.walk(@frame.slot_of(start), count, @frame.slot_direction(direction))
+  Entries { walk, frame: @frame }
 }
 
 // Moves every entry clockwise by `amount`, or counterclockwise if that's negative. It takes

@@ -53,6 +53,7 @@ fn compare_at(map: CircleMap<Int>, model: Model, key: Int) {
     sign = sign_of(direction)
     expect map.at_or_next(key, direction).map(pair) == model.lap(key, sign).first()
     expect map.next(key, direction).map(pair) == model.next(key, sign)
+    expect map.iter(key, direction).map(pair) == model.lap(key, sign)
   }
 }
 
@@ -61,6 +62,10 @@ fn compare_between(map: CircleMap<Int>, model: Model, start: Int, end: Int) {
   for direction in Direction.all {
     sign = sign_of(direction)
     expect map.distance(start, end, direction) == model.distance(start, end, sign)
+    expect map.arc(start, end, direction).map(pair) == model.arc(start, end, sign)
+    for length in [model.wrap(end), max(end, 0)] {
+      expect map.sweep(start, length, direction).map(pair) == model.sweep(start, length, sign)
+    }
   }
 }
 

@@ -1,4 +1,4 @@
-import circle_map { CircleMap, Period }
+import circle_map { CircleMap, Entries, Period }
 
 fn compass() -> CircleMap<Text> {
   CircleMap<Text>.of_pairs(360, [(350, "buoy"), (10, "light"), (90, "pier")])
@@ -80,4 +80,30 @@ test "the extremes of Int are keys, rotations and axes like any others" {
   expect map.get(-2) == "last"
   map.mirror(Int.min_value())
   expect map.get(0) == "last"
+}
+
+fn keys(entries: Entries<Text>) -> List<Int> { (copy entries).map(entry => entry.key) }
+
+test "an arc may cross zero, and includes both of its ends" {
+  map = compass()
+  expect keys(map.arc(350, 10)) == [350, 10] and keys(map.arc(351, 9)) == []
+  expect keys(map.arc(10, 350)) == [10, 90, 350]
+  expect keys(map.arc(10, 350, :counterclockwise)) == [10, 350]
+}
+
+test "an arc from a key to the same key is one position" {
+  map = compass()
+  expect keys(map.arc(10, 370)) == [10] and keys(map.arc(0, 360)) == []
+}
+
+test "a sweep leaves out its far end, and never goes round twice" {
+  map = compass()
+  expect keys(map.sweep(350, 0)) == [] and keys(map.sweep(350, 20)) == [350]
+  expect keys(map.sweep(350, each(360, 361, Int.max_value()))) == [350, 10, 90]
+}
+
+test "all the entries can be read from any start" {
+  map = compass()
+  expect keys(map.iter()) == [10, 90, 350]
+  expect keys(map.iter(90, :counterclockwise)) == [90, 10, 350]
 }

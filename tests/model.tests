@@ -33,6 +33,15 @@ pub fn Model.lap(self, start: Int, sign: Int) -> List<(Int, Int)> {
   @entries.map((key, value) => (key, value)).sorted_by(((key, _)) => @distance(start, key, sign))
 }
 
+pub fn Model.arc(self, start: Int, end: Int, sign: Int) -> List<(Int, Int)> {
+  length = @distance(start, end, sign)
+  @lap(start, sign).filter(((key, _)) => @distance(start, key, sign) <= length)
+}
+
+pub fn Model.sweep(self, start: Int, length: Int, sign: Int) -> List<(Int, Int)> {
+  @lap(start, sign).filter(((key, _)) => @distance(start, key, sign) < length)
+}
+
 pub fn Model.next(self, start: Int, sign: Int) -> (Int, Int)? {
   lap = @lap(start, sign)
   lap.first_where(((key, _)) => key != @wrap(start)) else lap.first()
