@@ -29,6 +29,12 @@ pub fn Circle.distance(self, start: Int, end: Int, direction: Direction) -> Dist
   if difference < 0 { difference + @period } else { difference }
 }
 
+// Returns how far it is clockwise from a key to its neighbor. A lone key is its own neighbor, a
+// whole turn away.
+pub fn Circle.gap_length(self, start: Int, end: Int) -> Distance {
+  if start == end { @period } else { @distance(start, end, :clockwise) }
+}
+
 // Returns the position that's reached by going up to one whole turn from `start`.
 pub fn Circle.advance(self, start: Int, distance: Int, direction: Direction) -> Int {
   require @has(start), 0 <= distance <= @period

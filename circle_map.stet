@@ -21,6 +21,9 @@ pub type Direction = circle.Direction
 // A key and its value. The value is borrowed from the map.
 pub data Entry<V: Owned> { key: Int, value: read V }
 
+// Part of the circle, which runs clockwise for `length` from the key `start` to the key `end`.
+pub data Arc { start: Int, end: Int, length: Distance }
+
 pub type CircleMap<V: Owned> { ring: Ring<V>, frame: Frame } where ring.circle == frame.circle
 
 // Returns an empty map. To check a period that comes from outside, use `Period.of(n)`.
@@ -125,6 +128,17 @@ pub fn CircleMap.sweep(
   count = min(length, @period())
   walk = @ring.walk(@frame.slot_of(start), count, @frame.slot_direction(direction))
   Entries { walk, frame: @frame }
+}
+
+// Returns the gap from each key to the next one clockwise, in the order of the keys. Their lengths
+// add up to one period, unless the map is empty. A lone key's gap is a whole turn.
+pub fn CircleMap.gaps(self) -> List<Arc> {
+  keys = @iter().map(entry => entry.key)
+  List.filled_by(keys.size, at => {
+    start = keys[at]
+    end = if at + 1 < keys.size { keys[at + 1] } else { keys[0] }
+    Arc { start, end, length: @ring.circle.gap_length(start, end) }
+  })
 }
 
 // Moves every entry clockwise by `amount`, or counterclockwise if that's negative. It takes

@@ -1,7 +1,7 @@
 // Makes the same changes to a CircleMap and to the model, and compares their answers.
 
-import circle_map { CircleMap, Direction, Entry, Period }
-import ./model { Model }
+import circle_map { Arc, CircleMap, Direction, Entry, Period }
+import ./model { Model, Span }
 
 // `remove_stored` picks a key that's in the map, which `remove` seldom does on a large circle.
 type Step =
@@ -39,6 +39,8 @@ fn take_step(edit map: CircleMap<Int>, edit model: Model, step: Step) {
 
 fn pair(entry: Entry<Int>) -> (Int, Int) { (entry.key, entry.value) }
 
+fn span(arc: Arc) -> Span { Span { start: arc.start, end: arc.end, length: arc.length } }
+
 fn sign_of(direction: Direction) -> Int {
   if direction == :clockwise { 1 } else { -1 }
 }
@@ -69,12 +71,18 @@ fn compare_between(map: CircleMap<Int>, model: Model, start: Int, end: Int) {
   }
 }
 
+fn compare_gaps(map: CircleMap<Int>, model: Model) {
+  expect map.gaps().map(span) == model.gaps(0)
+  expect map.gaps().sum(gap => gap.length) == if map.is_empty() { 0 } else { model.period }
+}
+
 fn run(period: Period, steps: [(Step, Int, Int)]) {
   var map = CircleMap<Int>.new(period), model = Model { period }
   for (step, start, end) in steps {
     take_step(edit map, edit model, step)
     compare_at(map, model, start)
     compare_between(map, model, start, end)
+    compare_gaps(map, model)
   }
 
   for key, _ in model.entries { compare_at(map, model, key) }

@@ -1,4 +1,4 @@
-import circle_map { CircleMap, Entries, Period }
+import circle_map { Arc, CircleMap, Entries, Period }
 
 fn compass() -> CircleMap<Text> {
   CircleMap<Text>.of_pairs(360, [(350, "buoy"), (10, "light"), (90, "pier")])
@@ -106,4 +106,19 @@ test "all the entries can be read from any start" {
   map = compass()
   expect keys(map.iter()) == [10, 90, 350]
   expect keys(map.iter(90, :counterclockwise)) == [90, 10, 350]
+}
+
+test "the last gap crosses zero" {
+  expect compass().gaps() == [
+    Arc { start: 10, end: 90, length: 80 },
+    Arc { start: 90, end: 350, length: 260 },
+    Arc { start: 350, end: 10, length: 20 },
+  ]
+}
+
+test "a lone key's gap is a whole turn, and an empty map has no gaps" {
+  var map = CircleMap<Text>.new(360)
+  expect map.gaps() == []
+  _ = map.put(45, "mast")
+  expect map.gaps() == [Arc { start: 45, end: 45, length: 360 }]
 }

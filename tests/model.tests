@@ -51,3 +51,14 @@ pub fn Model.nearest(self, target: Int) -> (Int, Int)? {
   // The lap is clockwise, and the first of those that tie is chosen.
   @lap(target, 1).min_by(((key, _)) => @separation(target, key))
 }
+
+pub data Span { start: Int, end: Int, length: Int }
+
+// The gap after each key, in the order that the keys are met on going clockwise from `origin`.
+pub fn Model.gaps(self, origin: Int) -> List<Span> {
+  @lap(origin, 1).map(((start, _)) => {
+    ahead = @entries.map((key, _) => if key == start { @period } else { @distance(start, key, 1) })
+    length = ahead.min() else panic("the map has the key `start`")
+    Span { start, end: @wrap(i128(start) + length), length }
+  })
+}
