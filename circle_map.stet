@@ -141,6 +141,22 @@ pub fn CircleMap.gaps(self) -> List<Arc> {
   })
 }
 
+// Returns the longest of the gaps, or none if the map is empty. Of those that tie, it's the first
+// that starts at `ties_from` or clockwise of it.
+pub fn CircleMap.widest_gap(self, ties_from: Int = 0) -> Arc? {
+  slots = try @ring.widest_gap(@frame.slot_of(ties_from), @frame.slot_direction(:clockwise))
+  start = @frame.key_of(slots.0)
+  end = @frame.key_of(slots.1)
+  Arc { start, end, length: @ring.circle.gap_length(start, end) }
+}
+
+// Returns the shortest arc that holds every key, or none if the map is empty. It's the rest of the
+// circle from `widest_gap(ties_from)`, so a lone key's has length 0.
+pub fn CircleMap.covering_arc(self, ties_from: Int = 0) -> Arc? {
+  gap = try @widest_gap(ties_from)
+  Arc { start: gap.end, end: gap.start, length: @period() - gap.length }
+}
+
 // Moves every entry clockwise by `amount`, or counterclockwise if that's negative. It takes
 // constant time.
 pub fn CircleMap.rotate(edit self, amount: Int) { @frame = @frame.rotated(amount) }

@@ -1,11 +1,18 @@
-// Values in numbered slots around a circle.
+// Values in numbered slots around a circle, with an index of the gaps between them.
 
 import sorted { Entry, Iter, SortedMap }
 import ./circle { Circle, Direction }
 
-pub type Ring<V: Owned> { pub readonly circle: Circle, values: SortedMap<Int, V> }
+// `gaps` has the length and the starting slot of each gap, so the widest gaps come last.
+pub type Ring<V: Owned> {
+  pub readonly circle: Circle,
+  values: SortedMap<Int, V>,
+  gaps: SortedMap<(Int, Int), ()>,
+}
 
-pub fn Ring.new(circle: Circle) -> Ring<V> { Ring { circle, values: SortedMap.new() } }
+pub fn Ring.new(circle: Circle) -> Ring<V> {
+  Ring { circle, values: SortedMap.new(), gaps: SortedMap.new() }
+}
 
 pub fn Ring.size(self) -> Size { @values.size }
 
@@ -16,16 +23,63 @@ pub fn Ring.get(self, slot: Int) -> edit V? { @values.get(slot) }
 pub fn Ring.put(edit self, slot: Int, take value: V) -> V? {
   require @circle.has(slot)
 
+  if @has(slot) { return @values.put(slot, value) }
+
+  // The new entry splits a gap in two, unless it's the first.
+  before = @neighbor(slot, :counterclockwise)
+  after = @neighbor(slot, :clockwise)
+  _ = @gaps.remove(gap_key(@circle, before, after))
+  _ = @gaps.put(gap_key(@circle, before, slot), ())
+  _ = @gaps.put(gap_key(@circle, slot, after), ())
   @values.put(slot, value)
 }
 
-pub fn Ring.remove(edit self, slot: Int) -> V? { @values.remove(slot) }
+pub fn Ring.remove(edit self, slot: Int) -> V? {
+  if not @has(slot) { return none }
+
+  // The gaps on either side become one, unless this is the last entry.
+  before = @neighbor(slot, :counterclockwise)
+  after = @neighbor(slot, :clockwise)
+  _ = @gaps.put(gap_key(@circle, before, after), ())
+  _ = @gaps.remove(gap_key(@circle, before, slot))
+  _ = @gaps.remove(gap_key(@circle, slot, after))
+  @values.remove(slot)
+}
+
+fn gap_key(circle: Circle, start: Int, end: Int) -> (Int, Int) {
+  (circle.gap_length(start, end), start)
+}
+
+// Returns the first slot past `slot` that's in use, or `slot` itself if no other is.
+fn Ring.neighbor(self, slot: Int, direction: Direction) -> Int {
+  @seek(@circle.advance(slot, 1, direction), direction)?.key else slot
+}
 
 // Returns the first entry that's met on going round from `slot`, which may be the one at `slot`.
 pub fn Ring.seek(self, slot: Int, direction: Direction) -> read Entry<Int, V>? {
   match direction {
     :clockwise => @values.iter().at_least(slot).first() else @values.first()
     :counterclockwise => @values.iter().at_most(slot).descending().first() else @values.last()
+  }
+}
+
+// Returns the slots at the two ends of the widest gap, in the order that `direction` meets them. Of
+// those that tie, it's the first to begin on going round from `slot`.
+pub fn Ring.widest_gap(self, slot: Int, direction: Direction) -> (Int, Int)? {
+  last = try @gaps.last()
+  length = last.key.0
+  widest = @gaps.iter().at_least((length, 0))
+  match direction {
+    :clockwise => {
+      found = try (widest.at_least((length, slot)).first() else widest.first())
+      (found.key.1, @circle.advance(found.key.1, length, :clockwise))
+    }
+    :counterclockwise => {
+      // Going this way, a gap begins at the end that the index doesn't hold.
+      latest = @circle.advance(slot, length, :counterclockwise)
+      found = widest.at_most((length, latest)).descending().first() else last
+      (@circle.advance(found.key.1, length, :clockwise), found.key.1)
+    }
   }
 }
 

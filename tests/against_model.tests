@@ -71,7 +71,9 @@ fn compare_between(map: CircleMap<Int>, model: Model, start: Int, end: Int) {
   }
 }
 
-fn compare_gaps(map: CircleMap<Int>, model: Model) {
+fn compare_gaps(map: CircleMap<Int>, model: Model, ties_from: Int) {
+  expect map.widest_gap(ties_from).map(span) == model.widest_gap(ties_from)
+  expect map.covering_arc(ties_from).map(span) == model.covering_arc(ties_from)
   expect map.gaps().map(span) == model.gaps(0)
   expect map.gaps().sum(gap => gap.length) == if map.is_empty() { 0 } else { model.period }
 }
@@ -82,7 +84,7 @@ fn run(period: Period, steps: [(Step, Int, Int)]) {
     take_step(edit map, edit model, step)
     compare_at(map, model, start)
     compare_between(map, model, start, end)
-    compare_gaps(map, model)
+    compare_gaps(map, model, start)
   }
 
   for key, _ in model.entries { compare_at(map, model, key) }
@@ -100,4 +102,22 @@ test "a circle of any size agrees with the model" (period: Period, steps: List<(
 
 test "the largest circle agrees with the model" (steps: List<(Step, Int, Int)>) {
   run(Int.max_value(), steps)
+}
+
+test "every small circle agrees with the model, however it's turned" {
+  period = each(1..=6)
+  occupied = each(0..1 << period)
+  var map = CircleMap<Int>.new(period), model = Model { period }
+  for key in 0..period {
+    if (occupied >> key) & 1 == 1 { take_step(edit map, edit model, :put(key, key)) }
+  }
+
+  for turn in 0..2 * period {
+    take_step(edit map, edit model, if turn == period { :mirror(0) } else { :rotate(1) })
+    for start in 0..period {
+      compare_at(map, model, start)
+      compare_gaps(map, model, start)
+      for end in 0..period { compare_between(map, model, start, end) }
+    }
+  }
 }

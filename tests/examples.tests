@@ -122,3 +122,32 @@ test "a lone key's gap is a whole turn, and an empty map has no gaps" {
   _ = map.put(45, "mast")
   expect map.gaps() == [Arc { start: 45, end: 45, length: 360 }]
 }
+
+test "the widest gap follows puts and removals" {
+  var map = compass()
+  expect map.widest_gap() == Arc { start: 90, end: 350, length: 260 }
+  _ = map.put(200, "rock")
+  expect map.widest_gap() == Arc { start: 200, end: 350, length: 150 }
+  _ = map.remove(350)
+  expect map.widest_gap() == Arc { start: 200, end: 10, length: 170 }
+}
+
+test "of equal gaps, the widest is the first from a given position" {
+  map = CircleMap<Text>.of_pairs(12, [(1, "a"), (5, "b"), (9, "c")])
+  expect map.widest_gap()?.start == 1 and map.widest_gap(5)?.start == 5
+  expect map.widest_gap(ties_from: 6)?.start == 9 and map.widest_gap(10)?.start == 1
+}
+
+test "the covering arc holds every key" {
+  map = compass()
+  cover = try map.covering_arc()
+  expect cover == Arc { start: 350, end: 90, length: 100 }
+  expect keys(map.arc(cover.start, cover.end)) == [350, 10, 90]
+}
+
+test "a lone key is covered by an arc of length 0, and no keys by no arc" {
+  var map = CircleMap<Text>.of_pairs(360, [(45, "mast")])
+  expect map.covering_arc() == Arc { start: 45, end: 45, length: 0 }
+  _ = map.remove(45)
+  expect map.widest_gap() is none and map.covering_arc() is none
+}

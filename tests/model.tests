@@ -62,3 +62,18 @@ pub fn Model.gaps(self, origin: Int) -> List<Span> {
     Span { start, end: @wrap(i128(start) + length), length }
   })
 }
+
+pub fn Model.widest_gap(self, ties_from: Int) -> Span? {
+  @gaps(ties_from).min_by(gap => -gap.length)
+}
+
+// Tries an arc that ends at each key and reaches back to all the others, without looking at gaps.
+pub fn Model.covering_arc(self, ties_from: Int) -> Span? {
+  arcs = @lap(ties_from, 1).map(((end, _)) => {
+    behind = @entries.map((key, _) => @distance(end, key, -1))
+    length = behind.max() else panic("the map has the key `end`")
+    Span { start: @wrap(i128(end) - length), end, length }
+  })
+
+  arcs.min_by(arc => arc.length)
+}
