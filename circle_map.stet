@@ -28,6 +28,9 @@ pub type CircleMap<V: Owned> { ring: Ring<V>, frame: Frame } where ring.circle =
 
 // Returns an empty map. To check a period that comes from outside, use `Period.of(n)`.
 pub fn CircleMap.new(period: Period) -> CircleMap<V> {
+  claim result.period() == period and result.size() == 0
+  claim every key: Int { not result.has(key) }
+
   CircleMap { ring: Ring.new(Circle { period }), frame: Frame.new(Circle { period }) }
 }
 
@@ -46,7 +49,11 @@ pub fn CircleMap.size(self) -> Size { @ring.size() }
 pub fn CircleMap.is_empty(self) -> Bool { @size() == 0 }
 
 // Returns the same key as a number from 0 to period - 1.
-pub fn CircleMap.wrap(self, key: Int) -> Int { @ring.circle.wrap(key) }
+pub fn CircleMap.wrap(self, key: Int) -> Int {
+  claim 0 <= result < @period() and (key - result) % @period() == 0
+
+  @ring.circle.wrap(key)
+}
 
 // Returns how far it is from `start` to `end` in one direction, which is 0 if they're the same key.
 pub fn CircleMap.distance(
@@ -63,18 +70,32 @@ pub fn CircleMap.separation(self, a: Int, b: Int) -> Distance {
   min(@distance(a, b, :clockwise), @distance(a, b, :counterclockwise))
 }
 
-pub fn CircleMap.has(self, key: Int) -> Bool { @ring.has(@frame.slot_of(key)) }
+pub fn CircleMap.has(self, key: Int) -> Bool {
+  claim result == (@get(key) is not none)
+
+  @ring.has(@frame.slot_of(key))
+}
 
 // Returns the value itself and not a copy, so `if edit map.get(key) is some(value)` can change it.
 pub fn CircleMap.get(self, key: Int) -> edit V? { @ring.get(@frame.slot_of(key)) }
 
 // Sets the value of a key. Returns the value that it replaces, or none if the key is new.
 pub fn CircleMap.put(edit self, key: Int, take value: V) -> V? {
+  claim identical(result, (old self).get(key)) and identical(@get(key), some(old value))
+  claim @size() == (old self).size() + if result is none { 1 } else { 0 }
+  claim @differs_only_at(old self, key)
+
   @ring.put(@frame.slot_of(key), value)
 }
 
 // Removes a key and returns its value, or returns none if the key isn't in the map.
-pub fn CircleMap.remove(edit self, key: Int) -> V? { @ring.remove(@frame.slot_of(key)) }
+pub fn CircleMap.remove(edit self, key: Int) -> V? {
+  claim identical(result, (old self).get(key)) and not @has(key)
+  claim @size() == (old self).size() - if result is none { 0 } else { 1 }
+  claim @differs_only_at(old self, key)
+
+  @ring.remove(@frame.slot_of(key))
+}
 
 // Returns the entry at `key`, or else the next one in a direction. It's none if the map is empty.
 pub fn CircleMap.at_or_next(self, key: Int, direction: Direction = :clockwise) -> Entry<V>? {
@@ -164,3 +185,11 @@ pub fn CircleMap.rotate(edit self, amount: Int) { @frame = @frame.rotated(amount
 // Moves the entry at `axis + n` to `axis - n`, for every n. It takes constant time. For an axis
 // that's halfway between `a` and `a + 1`, call `mirror(a)` and then `rotate(1)`.
 pub fn CircleMap.mirror(edit self, axis: Int = 0) { @frame = @frame.mirrored(axis) }
+
+// The claims above are written in terms of these definitions.
+
+pub spec fn CircleMap.differs_only_at(self, before: CircleMap<V>, key: Int) -> Bool {
+  @period() == before.period() and every other: Int {
+    @wrap(other) == @wrap(key) or identical(@get(other), before.get(other))
+  }
+}

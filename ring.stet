@@ -9,6 +9,10 @@ pub type Ring<V: Owned> {
   values: SortedMap<Int, V>,
   gaps: SortedMap<(Int, Int), ()>,
 }
+  claim @values.is_valid() and @gaps.is_valid()
+  claim every slot: Int {
+    if @values.has(slot) { @circle.has(slot) }
+  }
 
 pub fn Ring.new(circle: Circle) -> Ring<V> {
   Ring { circle, values: SortedMap.new(), gaps: SortedMap.new() }
