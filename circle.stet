@@ -43,3 +43,13 @@ pub fn Circle.advance(self, start: Int, distance: Int, direction: Direction) -> 
   back = if direction == :clockwise { @period - distance } else { distance }
   if start < back { start - back + @period } else { start - back }
 }
+
+// Whether `a` and `b` differ by whole periods. Its arithmetic is exact, so they can be any size.
+pub spec fn Circle.is_same(self, a: Int, b: Int) -> Bool { (a - b) % @period == 0 }
+
+// A sum or a difference is the same position if its parts are.
+pub proof fn Circle.sums_are_same(self, a: Int, b: Int, c: Int, d: Int) {
+  require @is_same(a, b), @is_same(c, d)
+
+  claim @is_same(a + c, b + d) and @is_same(a - c, b - d)
+}

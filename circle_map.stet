@@ -46,7 +46,13 @@ pub fn CircleMap.period(self) -> Period { @ring.circle.period }
 // Returns the number of entries.
 pub fn CircleMap.size(self) -> Size { @ring.size() }
 
-pub fn CircleMap.is_empty(self) -> Bool { @size() == 0 }
+pub fn CircleMap.is_empty(self) -> Bool {
+  claim if result {
+    every key: Int { not @has(key) }
+  }
+
+  @size() == 0
+}
 
 // Returns the same key as a number from 0 to period - 1.
 pub fn CircleMap.wrap(self, key: Int) -> Int {
@@ -62,6 +68,14 @@ pub fn CircleMap.distance(
   end: Int,
   direction: Direction = :clockwise,
 ) -> Distance {
+  claim result < @period()
+  claim if direction == :clockwise {
+    (start + result - end) % @period() == 0
+  } else {
+    (start - result - end) % @period() == 0
+  }
+
+  proof @ring.circle.sums_are_same(start, @wrap(start), end, @wrap(end))
   @ring.circle.distance(@wrap(start), @wrap(end), direction)
 }
 
@@ -99,6 +113,16 @@ pub fn CircleMap.remove(edit self, key: Int) -> V? {
 
 // Returns the entry at `key`, or else the next one in a direction. It's none if the map is empty.
 pub fn CircleMap.at_or_next(self, key: Int, direction: Direction = :clockwise) -> Entry<V>? {
+  claim (result is none) == @is_empty()
+  claim if result is some(entry) { @holds(entry) }
+  claim if result is some(entry) {
+    every other: Int {
+      if @has(other) {
+        @distance(key, entry.key, direction) <= @distance(key, other, direction)
+      }
+    }
+  }
+
   found = try @ring.seek(@frame.slot_of(key), @frame.slot_direction(direction))
   Entry { key: @frame.key_of(found.key), value: found.value }
 }
@@ -106,12 +130,39 @@ pub fn CircleMap.at_or_next(self, key: Int, direction: Direction = :clockwise) -
 // Returns the first entry past `key` in a direction. It's none if the map is empty. An entry at
 // `key` itself is a whole turn away, so it's returned only if there's no other.
 pub fn CircleMap.next(self, key: Int, direction: Direction = :clockwise) -> Entry<V>? {
+  claim (result is none) == @is_empty()
+  claim if result is some(entry) { @holds(entry) }
+  claim if result is some(entry) {
+    every other: Int {
+      if @has(other) and @wrap(other) != @wrap(key) {
+        0 < @distance(key, entry.key, direction) <= @distance(key, other, direction)
+      }
+    }
+  }
+
   @at_or_next(@ring.circle.advance(@wrap(key), 1, direction), direction)
 }
 
 // Returns the entry that's closest to `key`, or the one clockwise of it if two are equally close.
 // It's none if the map is empty.
 pub fn CircleMap.nearest(self, key: Int) -> Entry<V>? {
+  claim (result is none) == @is_empty()
+  claim if result is some(entry) { @holds(entry) }
+  claim if result is some(entry) {
+    every other: Int {
+      if @has(other) { @separation(key, entry.key) <= @separation(key, other) }
+    }
+  }
+
+  // If the position that's as far clockwise has an entry, then that's the one.
+  claim if result is some(entry) {
+    every other: Int {
+      if @has(other) and @distance(key, other) == @separation(key, entry.key) {
+        entry.key == @wrap(other)
+      }
+    }
+  }
+
   ahead = try @at_or_next(key, :clockwise)
   behind = try @at_or_next(key, :counterclockwise)
   if @distance(key, ahead.key) <= @distance(behind.key, key) { ahead } else { behind }
@@ -192,4 +243,8 @@ pub spec fn CircleMap.differs_only_at(self, before: CircleMap<V>, key: Int) -> B
   @period() == before.period() and every other: Int {
     @wrap(other) == @wrap(key) or identical(@get(other), before.get(other))
   }
+}
+
+pub spec fn CircleMap.holds(self, entry: Entry<V>) -> Bool {
+  0 <= entry.key < @period() and @get(entry.key) is some(value) and identical(value, entry.value)
 }

@@ -61,6 +61,11 @@ fn Ring.neighbor(self, slot: Int, direction: Direction) -> Int {
 
 // Returns the first entry that's met on going round from `slot`, which may be the one at `slot`.
 pub fn Ring.seek(self, slot: Int, direction: Direction) -> read Entry<Int, V>? {
+  require @circle.has(slot)
+
+  claim (result is none) == (@size() == 0)
+  claim if result is some(entry) { @holds(entry) and @is_first_from(slot, direction, entry.key) }
+
   match direction {
     :clockwise => @values.iter().at_least(slot).first() else @values.first()
     :counterclockwise => @values.iter().at_most(slot).descending().first() else @values.last()
@@ -113,6 +118,19 @@ pub fn Ring.walk(self, start: Int, count: Int, direction: Direction) -> Walk<V> 
         before_zero: all.at_most(start).greater_than(start - before).descending(),
         after_zero: all.at_least(@circle.period - (count - before)).descending(),
       }
+    }
+  }
+}
+
+pub spec fn Ring.holds(self, entry: Entry<Int, V>) -> Bool {
+  @has(entry.key) and @get(entry.key) is some(value) and identical(value, entry.value)
+}
+
+// Whether no slot that's in use comes before `found`, on going round from `start`.
+pub spec fn Ring.is_first_from(self, start: Int, direction: Direction, found: Int) -> Bool {
+  every other: Int {
+    if @has(other) {
+      @circle.distance(start, found, direction) <= @circle.distance(start, other, direction)
     }
   }
 }
