@@ -1,6 +1,8 @@
 // Arithmetic on the positions of a circle, which run from 0 to period - 1. No step here goes past
 // the period, so even the largest one can't overflow.
 
+part proofs/circle
+
 pub type Period = Int where it >= 1
 pub type Distance = Int where it >= 0
 
@@ -46,10 +48,3 @@ pub fn Circle.advance(self, start: Int, distance: Int, direction: Direction) -> 
 
 // Whether `a` and `b` differ by whole periods. Its arithmetic is exact, so they can be any size.
 pub spec fn Circle.is_same(self, a: Int, b: Int) -> Bool { (a - b) % @period == 0 }
-
-// A sum or a difference is the same position if its parts are.
-pub proof fn Circle.sums_are_same(self, a: Int, b: Int, c: Int, d: Int) {
-  require @is_same(a, b), @is_same(c, d)
-
-  claim @is_same(a + c, b + d) and @is_same(a - c, b - d)
-}

@@ -231,11 +231,29 @@ pub fn CircleMap.covering_arc(self, ties_from: Int = 0) -> Arc? {
 
 // Moves every entry clockwise by `amount`, or counterclockwise if that's negative. It takes
 // constant time.
-pub fn CircleMap.rotate(edit self, amount: Int) { @frame = @frame.rotated(amount) }
+pub fn CircleMap.rotate(edit self, amount: Int) {
+  claim @period() == (old self).period() and @size() == (old self).size()
+  claim every key: Int {
+    every moved: Int {
+      if (moved - (key + amount)) % @period() == 0 { identical(@get(moved), (old self).get(key)) }
+    }
+  }
+
+  @frame = @frame.rotated(amount)
+}
 
 // Moves the entry at `axis + n` to `axis - n`, for every n. It takes constant time. For an axis
 // that's halfway between `a` and `a + 1`, call `mirror(a)` and then `rotate(1)`.
-pub fn CircleMap.mirror(edit self, axis: Int = 0) { @frame = @frame.mirrored(axis) }
+pub fn CircleMap.mirror(edit self, axis: Int = 0) {
+  claim @period() == (old self).period() and @size() == (old self).size()
+  claim every key: Int {
+    every moved: Int {
+      if (moved - (2 * axis - key)) % @period() == 0 { identical(@get(moved), (old self).get(key)) }
+    }
+  }
+
+  @frame = @frame.mirrored(axis)
+}
 
 // The claims above are written in terms of these definitions.
 

@@ -22,11 +22,33 @@ pub fn Frame.slot_direction(self, direction: Direction) -> Direction {
 
 // Returns the frame in which each slot's key is greater by `amount`.
 pub fn Frame.rotated(self, amount: Int) -> Frame {
+  claim every key: Int {
+    every moved: Int {
+      if @circle.is_same(moved, key + amount) { result.slot_of(moved) == @slot_of(key) }
+    }
+  } by {
+    @circle.wraps_to_rotation(key, amount, moved)
+  }
+
+  claim every slot in 0..@circle.period {
+    @circle.is_same(result.key_of(slot), @key_of(slot) + amount)
+  } by {
+    @circle.sum_is_advance(@key_of(slot), amount)
+  }
+
   Frame { ..self, zero: @circle.advance(@zero, @circle.wrap(amount), @ascending.opposite()) }
 }
 
 // Returns the frame in which each slot's key is as far from `axis` as it was, on the other side.
 pub fn Frame.mirrored(self, axis: Int) -> Frame {
+  claim every key: Int {
+    every moved: Int {
+      if @circle.is_same(moved, 2 * axis - key) { result.slot_of(moved) == @slot_of(key) }
+    }
+  } by {
+    @circle.wraps_to_mirror(key, axis, moved)
+  }
+
   // The new key 0 is the old key 2 * axis.
   zero = @circle.advance(@slot_of(axis), @circle.wrap(axis), @ascending)
   Frame { circle: @circle, zero, ascending: @ascending.opposite() }

@@ -1,9 +1,106 @@
 // Laws that compare several calls. This file isn't a `pub module`, so it's only here for its
 // proofs.
 
-import ./circle_map { CircleMap }
+import ./circle { Circle }
+import ./circle_map { CircleMap, Direction, Entry }
 
 pub proof fn whole_periods_apart_is_the_same_key(map: CircleMap<Int>, a: Int, b: Int) {
   claim (map.wrap(a) == map.wrap(b)) == ((a - b) % map.period() == 0)
   claim if (a - b) % map.period() == 0 { identical(map.get(a), map.get(b)) }
+}
+
+fn rotated(map: CircleMap<Int>, amount: Int) -> CircleMap<Int> {
+  var turned = copy map
+  turned.rotate(amount)
+  turned
+}
+
+// Whether `after` is the key that's `amount` clockwise of `before`.
+spec fn is_moved(map: CircleMap<Int>, amount: Int, before: Int, after: Int) -> Bool {
+  (after - (before + amount)) % map.period() == 0
+}
+
+spec fn is_moved_entry(
+  map: CircleMap<Int>,
+  amount: Int,
+  before: Entry<Int>?,
+  after: Entry<Int>?,
+) -> Bool {
+  a = before else return after is none
+  after is some(b) and is_moved(map, amount, a.key, b.key) and a.value == b.value
+}
+
+proof fn distances_are_kept(
+  map: CircleMap<Int>,
+  amount: Int,
+  before: (Int, Int),
+  after: (Int, Int),
+) {
+  require is_moved(map, amount, before.0, after.0), is_moved(map, amount, before.1, after.1)
+
+  claim map.distance(before.0, before.1) == map.distance(after.0, after.1)
+
+  spec circle = Circle { period: map.period() }
+  circle.wraps_to_rotation(before.0, amount, after.0)
+  circle.wraps_to_rotation(before.1, amount, after.1)
+}
+
+pub proof fn at_or_next_rotates(
+  map: CircleMap<Int>,
+  amount: Int,
+  key: Int,
+  moved: Int,
+  direction: Direction,
+) {
+  require is_moved(map, amount, key, moved)
+
+  spec turned = rotated(map, amount)
+
+  claim is_moved_entry(
+    map,
+    amount,
+    map.at_or_next(key, direction),
+    turned.at_or_next(moved, direction),
+  )
+}
+
+pub proof fn next_rotates(
+  map: CircleMap<Int>,
+  amount: Int,
+  key: Int,
+  moved: Int,
+  direction: Direction,
+) {
+  require is_moved(map, amount, key, moved)
+
+  spec turned = rotated(map, amount)
+
+  claim is_moved_entry(map, amount, map.next(key, direction), turned.next(moved, direction))
+
+  spec circle = Circle { period: map.period() }
+  spec past_key = circle.advance(circle.wrap(key), 1, direction)
+  spec past_moved = circle.advance(circle.wrap(moved), 1, direction)
+  circle.wraps_to_rotation(key, amount, moved)
+  circle.sum_is_advance(past_key, amount)
+  prove past_moved == circle.advance(past_key, circle.wrap(amount), :clockwise)
+  at_or_next_rotates(map, amount, past_key, past_moved, direction)
+}
+
+pub proof fn nearest_rotates(map: CircleMap<Int>, amount: Int, key: Int, moved: Int) {
+  require is_moved(map, amount, key, moved)
+
+  spec turned = rotated(map, amount)
+
+  claim is_moved_entry(map, amount, map.nearest(key), turned.nearest(moved))
+
+  at_or_next_rotates(map, amount, key, moved, :clockwise)
+  at_or_next_rotates(map, amount, key, moved, :counterclockwise)
+  if map.at_or_next(key) is some(before) and turned.at_or_next(moved) is some(after) {
+    distances_are_kept(map, amount, (key, before.key), (moved, after.key))
+  }
+
+  if map.at_or_next(key, :counterclockwise) is some(before)
+      and turned.at_or_next(moved, :counterclockwise) is some(after) {
+    distances_are_kept(map, amount, (before.key, key), (after.key, moved))
+  }
 }
