@@ -216,7 +216,7 @@ pub fn CircleMap.gaps(self) -> List<Arc> {
 // Returns the longest of the gaps, or none if the map is empty. Of those that tie, it's the first
 // that starts at `ties_from` or clockwise of it.
 pub fn CircleMap.widest_gap(self, ties_from: Int = 0) -> Arc? {
-  slots = try @ring.widest_gap(@frame.slot_of(ties_from), @frame.slot_direction(:clockwise))
+  slots = try @ring.gaps.widest(@frame.slot_of(ties_from), @frame.slot_direction(:clockwise))
   start = @frame.key_of(slots.0)
   end = @frame.key_of(slots.1)
   Arc { start, end, length: @ring.circle.gap_length(start, end) }

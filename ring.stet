@@ -2,20 +2,20 @@
 
 import sorted { Entry, Iter, SortedMap }
 import ./circle { Circle, Direction }
+import ./gap_index { GapIndex }
 
-// `gaps` has the length and the starting slot of each gap, so the widest gaps come last.
 pub type Ring<V: Owned> {
   pub readonly circle: Circle,
   values: SortedMap<Int, V>,
-  gaps: SortedMap<(Int, Int), ()>,
+  pub readonly gaps: GapIndex,
 }
-  claim @values.is_valid() and @gaps.is_valid()
+  claim @values.is_valid() and @gaps.circle == @circle
   claim every slot: Int {
     if @values.has(slot) { @circle.has(slot) }
   }
 
 pub fn Ring.new(circle: Circle) -> Ring<V> {
-  Ring { circle, values: SortedMap.new(), gaps: SortedMap.new() }
+  Ring { circle, values: SortedMap.new(), gaps: GapIndex.new(circle) }
 }
 
 pub fn Ring.size(self) -> Size { @values.size }
@@ -32,9 +32,9 @@ pub fn Ring.put(edit self, slot: Int, take value: V) -> V? {
   // The new entry splits a gap in two, unless it's the first.
   before = @neighbor(slot, :counterclockwise)
   after = @neighbor(slot, :clockwise)
-  _ = @gaps.remove(gap_key(@circle, before, after))
-  _ = @gaps.put(gap_key(@circle, before, slot), ())
-  _ = @gaps.put(gap_key(@circle, slot, after), ())
+  @gaps.remove(before, after)
+  @gaps.add(before, slot)
+  @gaps.add(slot, after)
   @values.put(slot, value)
 }
 
@@ -44,14 +44,10 @@ pub fn Ring.remove(edit self, slot: Int) -> V? {
   // The gaps on either side become one, unless this is the last entry.
   before = @neighbor(slot, :counterclockwise)
   after = @neighbor(slot, :clockwise)
-  _ = @gaps.put(gap_key(@circle, before, after), ())
-  _ = @gaps.remove(gap_key(@circle, before, slot))
-  _ = @gaps.remove(gap_key(@circle, slot, after))
+  @gaps.add(before, after)
+  @gaps.remove(before, slot)
+  @gaps.remove(slot, after)
   @values.remove(slot)
-}
-
-fn gap_key(circle: Circle, start: Int, end: Int) -> (Int, Int) {
-  (circle.gap_length(start, end), start)
 }
 
 // Returns the first slot past `slot` that's in use, or `slot` itself if no other is.
@@ -69,26 +65,6 @@ pub fn Ring.seek(self, slot: Int, direction: Direction) -> read Entry<Int, V>? {
   match direction {
     :clockwise => @values.iter().at_least(slot).first() else @values.first()
     :counterclockwise => @values.iter().at_most(slot).descending().first() else @values.last()
-  }
-}
-
-// Returns the slots at the two ends of the widest gap, in the order that `direction` meets them. Of
-// those that tie, it's the first to begin on going round from `slot`.
-pub fn Ring.widest_gap(self, slot: Int, direction: Direction) -> (Int, Int)? {
-  last = try @gaps.last()
-  length = last.key.0
-  widest = @gaps.iter().at_least((length, 0))
-  match direction {
-    :clockwise => {
-      found = try (widest.at_least((length, slot)).first() else widest.first())
-      (found.key.1, @circle.advance(found.key.1, length, :clockwise))
-    }
-    :counterclockwise => {
-      // Going this way, a gap begins at the end that the index doesn't hold.
-      latest = @circle.advance(slot, length, :counterclockwise)
-      found = widest.at_most((length, latest)).descending().first() else last
-      (@circle.advance(found.key.1, length, :clockwise), found.key.1)
-    }
   }
 }
 
