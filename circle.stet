@@ -48,3 +48,9 @@ pub fn Circle.advance(self, start: Int, distance: Int, direction: Direction) -> 
 
 // Whether `a` and `b` differ by whole periods. Its arithmetic is exact, so they can be any size.
 pub spec fn Circle.is_same(self, a: Int, b: Int) -> Bool { (a - b) % @period == 0 }
+
+// How far it is from `start` to `end`, where staying put counts as a whole turn.
+pub spec fn Circle.stride(self, start: Int, end: Int, direction: Direction) -> Int {
+  difference = if direction == :clockwise { end - start } else { start - end }
+  if difference <= 0 { difference + @period } else { difference }
+}

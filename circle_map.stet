@@ -124,6 +124,15 @@ pub fn CircleMap.at_or_next(self, key: Int, direction: Direction = :clockwise) -
   }
 
   found = try @ring.seek(@frame.slot_of(key), @frame.slot_direction(direction))
+  proof @frame.keeps_distance(key, @frame.key_of(found.key), direction)
+  prove every other: Int {
+    if @has(other) {
+      @distance(key, @frame.key_of(found.key), direction) <= @distance(key, other, direction)
+    }
+  } by {
+    @frame.keeps_distance(key, other, direction)
+  }
+
   Entry { key: @frame.key_of(found.key), value: found.value }
 }
 

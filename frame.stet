@@ -13,7 +13,13 @@ pub fn Frame.slot_of(self, key: Int) -> Int {
   @circle.advance(@zero, @circle.wrap(key), @ascending)
 }
 
-pub fn Frame.key_of(self, slot: Int) -> Int { @circle.distance(@zero, slot, @ascending) }
+pub fn Frame.key_of(self, slot: Int) -> Int {
+  require @circle.has(slot)
+
+  claim @circle.has(result) and @slot_of(result) == slot
+
+  @circle.distance(@zero, slot, @ascending)
+}
 
 // Returns the way to go through the slots, in order to go through the keys in `direction`.
 pub fn Frame.slot_direction(self, direction: Direction) -> Direction {
@@ -52,4 +58,10 @@ pub fn Frame.mirrored(self, axis: Int) -> Frame {
   // The new key 0 is the old key 2 * axis.
   zero = @circle.advance(@slot_of(axis), @circle.wrap(axis), @ascending)
   Frame { circle: @circle, zero, ascending: @ascending.opposite() }
+}
+
+// Keys are as far apart as their slots are.
+pub proof fn Frame.keeps_distance(self, start: Int, end: Int, direction: Direction) {
+  claim @circle.distance(@slot_of(start), @slot_of(end), @slot_direction(direction))
+    == @circle.distance(@circle.wrap(start), @circle.wrap(end), direction)
 }

@@ -6,6 +6,9 @@ import ./circle { Circle, Direction }
 // Each key is a gap's length and then its start, so the widest gaps come last.
 pub type GapIndex { pub readonly circle: Circle, gaps: SortedMap<(Int, Int), ()> }
   claim @gaps.is_valid()
+  claim every gap: (Int, Int) {
+    if @gaps.has(gap) { 1 <= gap.0 <= @circle.period and @circle.has(gap.1) }
+  }
 
 pub fn GapIndex.new(circle: Circle) -> GapIndex { GapIndex { circle, gaps: SortedMap.new() } }
 
@@ -13,11 +16,23 @@ pub fn GapIndex.new(circle: Circle) -> GapIndex { GapIndex { circle, gaps: Sorte
 pub fn GapIndex.add(edit self, start: Int, end: Int) {
   require @circle.has(start), @circle.has(end)
 
+  claim every a: Int {
+    every b: Int {
+      @has(a, b) == ((old self).has(a, b) or (a == start and b == end))
+    }
+  }
+
   _ = @gaps.put((@circle.gap_length(start, end), start), ())
 }
 
 pub fn GapIndex.remove(edit self, start: Int, end: Int) {
   require @circle.has(start), @circle.has(end)
+
+  claim every a: Int {
+    every b: Int {
+      @has(a, b) == ((old self).has(a, b) and not (a == start and b == end))
+    }
+  }
 
   _ = @gaps.remove((@circle.gap_length(start, end), start))
 }
@@ -26,6 +41,15 @@ pub fn GapIndex.remove(edit self, start: Int, end: Int) {
 // tie, it's the first to begin on going round from `origin`.
 pub fn GapIndex.widest(self, origin: Int, direction: Direction) -> (Int, Int)? {
   require @circle.has(origin)
+
+  claim if result is some(ends) { @has_along(ends.0, ends.1, direction) }
+  claim every start: Int {
+    every end: Int {
+      if @has_along(start, end, direction) {
+        result is some(ends) and @comes_first(ends, (start, end), origin, direction)
+      }
+    }
+  }
 
   (length, _) = (try @gaps.last()).key
 
@@ -43,6 +67,14 @@ pub fn GapIndex.widest(self, origin: Int, direction: Direction) -> (Int, Int)? {
 fn GapIndex.first_start(self, length: Int, origin: Int, direction: Direction) -> Int? {
   require @circle.has(origin)
 
+  claim if result is some(start) { @gaps.has((length, start)) }
+  claim every other: Int {
+    if @gaps.has((length, other)) {
+      result is some(start)
+        and @circle.distance(origin, start, direction) <= @circle.distance(origin, other, direction)
+    }
+  }
+
   ties = @gaps.iter().at_least((length, 0)).less_than((length, @circle.period))
   found = match direction {
     :clockwise => ties.at_least((length, origin)).first() else ties.first()
@@ -51,4 +83,33 @@ fn GapIndex.first_start(self, length: Int, origin: Int, direction: Direction) ->
   }
 
   found?.key.1
+}
+
+// Whether the gap that runs clockwise from `start` to `end` is in the set.
+pub spec fn GapIndex.has(self, start: Int, end: Int) -> Bool {
+  opaque
+
+  claim if result { @circle.has(start) and @circle.has(end) }
+
+  @circle.has(start)
+    and @circle.has(end)
+    and @gaps.has((@circle.stride(start, end, :clockwise), start))
+}
+
+pub spec fn GapIndex.has_along(self, start: Int, end: Int, direction: Direction) -> Bool {
+  if direction == :clockwise { @has(start, end) } else { @has(end, start) }
+}
+
+// Whether gap `a` is wider than `b`, or is as wide and begins no farther from `origin`.
+pub spec fn GapIndex.comes_first(
+  self,
+  a: (Int, Int),
+  b: (Int, Int),
+  origin: Int,
+  direction: Direction,
+) -> Bool {
+  wider_by = @circle.stride(a.0, a.1, direction) - @circle.stride(b.0, b.1, direction)
+  wider_by > 0
+    or (wider_by == 0
+      and @circle.distance(origin, a.0, direction) <= @circle.distance(origin, b.0, direction))
 }

@@ -1,5 +1,7 @@
 // Values in numbered slots around a circle, with an index of the gaps between them.
 
+part proofs/ring
+
 import sorted { Entry, Iter, SortedMap }
 import ./circle { Circle, Direction }
 import ./gap_index { GapIndex }
@@ -13,6 +15,7 @@ pub type Ring<V: Owned> {
   claim every slot: Int {
     if @values.has(slot) { @circle.has(slot) }
   }
+  claim is_index_of(@gaps, @values)
 
 pub fn Ring.new(circle: Circle) -> Ring<V> {
   Ring { circle, values: SortedMap.new(), gaps: GapIndex.new(circle) }
@@ -35,7 +38,9 @@ pub fn Ring.put(edit self, slot: Int, take value: V) -> V? {
   @gaps.remove(before, after)
   @gaps.add(before, slot)
   @gaps.add(slot, after)
-  @values.put(slot, value)
+  _ = @values.put(slot, value)
+  proof split_keeps_index(old @gaps, @gaps, old @values, @values, before, slot, after)
+  none
 }
 
 pub fn Ring.remove(edit self, slot: Int) -> V? {
@@ -47,11 +52,22 @@ pub fn Ring.remove(edit self, slot: Int) -> V? {
   @gaps.add(before, after)
   @gaps.remove(before, slot)
   @gaps.remove(slot, after)
-  @values.remove(slot)
+  removed = @values.remove(slot)
+  proof merge_keeps_index(old @gaps, @gaps, old @values, @values, before, slot, after)
+  removed
 }
 
 // Returns the first slot past `slot` that's in use, or `slot` itself if no other is.
 fn Ring.neighbor(self, slot: Int, direction: Direction) -> Int {
+  require @circle.has(slot)
+
+  claim @has(result) or (result == slot and @size() == 0)
+  claim every other: Int {
+    if @has(other) {
+      @circle.stride(slot, result, direction) <= @circle.stride(slot, other, direction)
+    }
+  }
+
   @seek(@circle.advance(slot, 1, direction), direction)?.key else slot
 }
 
@@ -107,6 +123,31 @@ pub spec fn Ring.is_first_from(self, start: Int, direction: Direction, found: In
   every other: Int {
     if @has(other) {
       @circle.distance(start, found, direction) <= @circle.distance(start, other, direction)
+    }
+  }
+}
+
+// Whether the index has the gap between every two neighbors, and no others.
+spec fn is_index_of<V: Owned>(gaps: GapIndex, values: SortedMap<Int, V>) -> Bool {
+  opaque
+
+  every start: Int {
+    every end: Int {
+      gaps.has(start, end) == are_neighbors(gaps.circle, values, start, end)
+    }
+  }
+}
+
+// Whether `start` is in use, and `end` is the next slot clockwise that is.
+spec fn are_neighbors<V: Owned>(
+  circle: Circle,
+  values: SortedMap<Int, V>,
+  start: Int,
+  end: Int,
+) -> Bool {
+  values.has(start) and values.has(end) and every other: Int {
+    if values.has(other) {
+      circle.stride(start, end, :clockwise) <= circle.stride(start, other, :clockwise)
     }
   }
 }
