@@ -5,6 +5,8 @@
 
 pub module
 
+part proofs/circle_map
+
 import ./circle { Circle }
 import ./frame { Frame }
 import ./ring { Ring, Walk }
@@ -225,16 +227,67 @@ pub fn CircleMap.gaps(self) -> List<Arc> {
 // Returns the longest of the gaps, or none if the map is empty. Of those that tie, it's the first
 // that starts at `ties_from` or clockwise of it.
 pub fn CircleMap.widest_gap(self, ties_from: Int = 0) -> Arc? {
+  claim (result is none) == @is_empty()
+  claim if result is some(widest) { @is_gap(widest) }
+  claim if result is some(widest) {
+    every gap: Arc {
+      if @is_gap(gap) { @is_chosen_over(widest, gap, ties_from) }
+    }
+  }
+
+  proof @ring.has_gap_unless_empty()
   slots = try @ring.gaps.widest(@frame.slot_of(ties_from), @frame.slot_direction(:clockwise))
   start = @frame.key_of(slots.0)
   end = @frame.key_of(slots.1)
-  Arc { start, end, length: @ring.circle.gap_length(start, end) }
+  widest = Arc { start, end, length: @ring.circle.gap_length(start, end) }
+  proof @ring.index_has_neighbors(slots.0, slots.1, @frame.slot_direction(:clockwise))
+  proof @gap_is_indexed(widest)
+  prove every gap: Arc {
+    if @is_gap(gap) { @is_chosen_over(widest, gap, ties_from) }
+  } by {
+    @gap_is_indexed(gap)
+    @order_is_kept(widest, gap, ties_from)
+  }
+
+  widest
 }
 
 // Returns the shortest arc that holds every key, or none if the map is empty. It's the rest of the
 // circle from `widest_gap(ties_from)`, so a lone key's has length 0.
 pub fn CircleMap.covering_arc(self, ties_from: Int = 0) -> Arc? {
+  claim (result is none) == @is_empty()
+  claim if result is some(arc) {
+    @has(arc.start) and @has(arc.end) and arc.length == @distance(arc.start, arc.end)
+  }
+
+  claim if result is some(arc) {
+    every key: Int {
+      if @has(key) { @distance(arc.start, key) <= arc.length }
+    }
+  }
+
+  // Wherever another arc starts, it has to be at least as long to reach every key.
+  claim if result is some(arc) {
+    every start: Int {
+      any key: Int { @has(key) and @distance(start, key) >= arc.length }
+    }
+  }
+
   gap = try @widest_gap(ties_from)
+  prove every key: Int {
+    if @has(key) { @distance(gap.end, key) <= @period() - gap.length }
+  } by {
+    prove @has(@wrap(key))
+  }
+
+  prove every start: Int {
+    any key: Int {
+      @has(key) and @distance(start, key) >= @period() - gap.length
+    }
+  } by {
+    @reaches_past_a_gap(start, gap.length)
+  }
+
   Arc { start: gap.end, end: gap.start, length: @period() - gap.length }
 }
 
@@ -274,4 +327,26 @@ pub spec fn CircleMap.differs_only_at(self, before: CircleMap<V>, key: Int) -> B
 
 pub spec fn CircleMap.holds(self, entry: Entry<V>) -> Bool {
   0 <= entry.key < @period() and @get(entry.key) is some(value) and identical(value, entry.value)
+}
+
+// Whether an arc runs from a key of the map to the next, with no key between them.
+pub spec fn CircleMap.is_gap(self, arc: Arc) -> Bool {
+  @is_between_keys(arc) and every key in 0..@period() {
+    if @has(key) { not (0 < @distance(arc.start, key) < arc.length) }
+  }
+}
+
+spec fn CircleMap.is_between_keys(self, arc: Arc) -> Bool {
+  0 <= arc.start < @period()
+    and 0 <= arc.end < @period()
+    and @has(arc.start)
+    and @has(arc.end)
+    and arc.length == arc.end - arc.start + (if arc.end <= arc.start { @period() } else { 0 })
+}
+
+// Whether `gap` is wider than `other`, or is as wide and starts no farther from `ties_from`.
+pub spec fn CircleMap.is_chosen_over(self, gap: Arc, other: Arc, ties_from: Int) -> Bool {
+  gap.length > other.length
+    or (gap.length == other.length
+      and @distance(ties_from, gap.start) <= @distance(ties_from, other.start))
 }

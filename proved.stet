@@ -2,7 +2,7 @@
 // proofs.
 
 import ./circle { Circle }
-import ./circle_map { CircleMap, Direction, Entry }
+import ./circle_map { Arc, CircleMap, Direction, Entry }
 
 pub proof fn whole_periods_apart_is_the_same_key(map: CircleMap<Int>, a: Int, b: Int) {
   claim (map.wrap(a) == map.wrap(b)) == ((a - b) % map.period() == 0)
@@ -28,6 +28,14 @@ spec fn is_moved_entry(
 ) -> Bool {
   a = before else return after is none
   after is some(b) and is_moved(map, amount, a.key, b.key) and a.value == b.value
+}
+
+spec fn is_moved_arc(map: CircleMap<Int>, amount: Int, before: Arc?, after: Arc?) -> Bool {
+  a = before else return after is none
+  after is some(b)
+    and a.length == b.length
+    and is_moved(map, amount, a.start, b.start)
+    and is_moved(map, amount, a.end, b.end)
 }
 
 proof fn distances_are_kept(
@@ -102,5 +110,20 @@ pub proof fn nearest_rotates(map: CircleMap<Int>, amount: Int, key: Int, moved: 
   if map.at_or_next(key, :counterclockwise) is some(before)
       and turned.at_or_next(moved, :counterclockwise) is some(after) {
     distances_are_kept(map, amount, (before.key, key), (after.key, moved))
+  }
+}
+
+pub proof fn widest_gap_rotates(map: CircleMap<Int>, amount: Int, key: Int, moved: Int) {
+  require is_moved(map, amount, key, moved)
+
+  spec turned = rotated(map, amount)
+
+  claim is_moved_arc(map, amount, map.widest_gap(key), turned.widest_gap(moved))
+  claim is_moved_arc(map, amount, map.covering_arc(key), turned.covering_arc(moved))
+
+  if map.widest_gap(key) is some(before) and turned.widest_gap(moved) is some(after) {
+    prove is_moved(map, amount, before.start, after.start)
+    prove is_moved(map, amount, before.end, after.end)
+    distances_are_kept(map, amount, (before.start, before.end), (after.start, after.end))
   }
 }

@@ -109,3 +109,27 @@ proof fn merge_keeps_index<V: Owned>(
     prove was.has(a, b) == are_neighbors(was.circle, more, a, b)
   }
 }
+
+// The index has the gap between two slots exactly when they're neighbors, going either way.
+pub proof fn Ring.index_has_neighbors(self, start: Int, end: Int, direction: Direction) {
+  claim @gaps.has_along(start, end, direction)
+    == (@has(start) and @has(end) and every other: Int {
+      if @has(other) {
+        @circle.stride(start, end, direction) <= @circle.stride(start, other, direction)
+      }
+    })
+
+  prove @gaps.has(start, end) == are_neighbors(@circle, @values, start, end)
+  prove @gaps.has(end, start) == are_neighbors(@circle, @values, end, start)
+}
+
+pub proof fn Ring.has_gap_unless_empty(self) {
+  claim @size() == 0 or any start: Int {
+    any end: Int { @gaps.has(start, end) }
+  }
+
+  if @seek(0, :clockwise) is some(entry) {
+    @index_has_neighbors(entry.key, @neighbor(entry.key, :clockwise), :clockwise)
+    prove @gaps.has(entry.key, @neighbor(entry.key, :clockwise))
+  }
+}

@@ -1,0 +1,66 @@
+// Lemmas that carry facts about slots over to keys.
+
+part of circle_map
+
+// A gap between keys is a gap between their slots, and is as long.
+proof fn CircleMap.gap_is_indexed(self, arc: Arc) {
+  spec start = @frame.slot_of(arc.start)
+  spec end = @frame.slot_of(arc.end)
+  spec direction = @frame.slot_direction(:clockwise)
+
+  claim if @is_between_keys(arc) { @ring.circle.stride(start, end, direction) == arc.length }
+  claim if @is_between_keys(arc) { @is_gap(arc) == @ring.gaps.has_along(start, end, direction) }
+
+  if not @is_between_keys(arc) { return }
+  @frame.keeps_distance(arc.start, arc.end, :clockwise)
+  @ring.index_has_neighbors(start, end, direction)
+  if @is_gap(arc) {
+    prove every slot: Int {
+      if @ring.has(slot) { arc.length <= @ring.circle.stride(start, slot, direction) }
+    } by {
+      prove @has(@frame.key_of(slot))
+      @frame.keeps_distance(arc.start, @frame.key_of(slot), :clockwise)
+    }
+  }
+
+  if @ring.gaps.has_along(start, end, direction) {
+    prove every key in 0..@period() {
+      if @has(key) { not (0 < @distance(arc.start, key) < arc.length) }
+    } by {
+      @frame.keeps_distance(arc.start, key, :clockwise)
+    }
+  }
+}
+
+// The index orders two gaps as `widest_gap` says that it does.
+proof fn CircleMap.order_is_kept(self, a: Arc, b: Arc, ties_from: Int) {
+  require @is_between_keys(a), @is_between_keys(b)
+
+  claim @is_chosen_over(a, b, ties_from) == @ring.gaps.comes_first(
+    (@frame.slot_of(a.start), @frame.slot_of(a.end)),
+    (@frame.slot_of(b.start), @frame.slot_of(b.end)),
+    @frame.slot_of(ties_from),
+    @frame.slot_direction(:clockwise),
+  )
+
+  @gap_is_indexed(a)
+  @gap_is_indexed(b)
+  @frame.keeps_distance(ties_from, a.start, :clockwise)
+  @frame.keeps_distance(ties_from, b.start, :clockwise)
+}
+
+// An arc from `start` that holds every key leaves out at most the gap that `start` is in.
+proof fn CircleMap.reaches_past_a_gap(self, start: Int, widest: Int) {
+  require not @is_empty(),
+    every gap: Arc {
+      if @is_gap(gap) { gap.length <= widest }
+    }
+
+  claim any key: Int { @has(key) and @distance(start, key) >= @period() - widest }
+
+  if @next(start, :counterclockwise) is some(last) and @at_or_next(start) is some(first) {
+    spec length = @ring.circle.gap_length(last.key, first.key)
+    prove @is_gap(Arc { start: last.key, end: first.key, length })
+    prove @has(last.key) and @distance(start, last.key) >= @period() - length
+  }
+}
