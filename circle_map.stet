@@ -181,9 +181,16 @@ pub fn CircleMap.nearest(self, key: Int) -> Entry<V>? {
 
 // An iterator over some of a map's entries. The map can't be changed while it's in use.
 pub type Entries<V: Owned> { walk: Walk<V>, frame: Frame }
+  claim every found in @walk.remaining() { @frame.circle.has(found.key) }
 
 pub Entries<V> is Iterator {
   fn next(edit self) -> Entry<V>? {
+    claim if result is some(entry) {
+      identical((old self).remaining(), [entry] + @remaining())
+    } else {
+      (old self).remaining().size == 0 and @remaining().size == 0
+    }
+
     found = try @walk.next()
     Entry { key: @frame.key_of(found.key), value: found.value }
   }
@@ -191,12 +198,16 @@ pub Entries<V> is Iterator {
 
 // Returns every entry, in the order that they're met on going once round from `start`.
 pub fn CircleMap.iter(self, start: Int = 0, direction: Direction = :clockwise) -> Entries<V> {
+  claim @is_sweep(result.remaining(), start, @period(), direction)
+
   @sweep(start, @period(), direction)
 }
 
 // Returns the entries from `start` to `end` in order, including any at either end. If the two are
 // the same key, as 0 and 360 are on a compass, the arc is that one position.
 pub fn CircleMap.arc(self, start: Int, end: Int, direction: Direction = :clockwise) -> Entries<V> {
+  claim @is_sweep(result.remaining(), start, @distance(start, end, direction) + 1, direction)
+
   @sweep(start, @distance(start, end, direction) + 1, direction)
 }
 
@@ -208,9 +219,13 @@ pub fn CircleMap.sweep(
   length: Distance,
   direction: Direction = :clockwise,
 ) -> Entries<V> {
+  claim @is_sweep(result.remaining(), start, length, direction)
+
   count = min(length, @period())
   walk = @ring.walk(@frame.slot_of(start), count, @frame.slot_direction(direction))
-  Entries { walk, frame: @frame }
+  entries = Entries { walk, frame: @frame }
+  proof @sweep_is_kept(entries, start, length, direction)
+  entries
 }
 
 // Returns the gap from each key to the next one clockwise, in the order of the keys. Their lengths
@@ -327,6 +342,34 @@ pub spec fn CircleMap.differs_only_at(self, before: CircleMap<V>, key: Int) -> B
 
 pub spec fn CircleMap.holds(self, entry: Entry<V>) -> Bool {
   0 <= entry.key < @period() and @get(entry.key) is some(value) and identical(value, entry.value)
+}
+
+// The entries that an iterator has yet to give, in order.
+pub spec fn Entries.remaining(self) -> [Entry<V>] {
+  @walk.remaining().map(found => Entry { key: @frame.key_of(found.key), value: found.value })
+}
+
+// Whether these are just the entries that are less than `length` from `start`, nearest first.
+pub spec fn CircleMap.is_sweep(
+  self,
+  entries: [Entry<V>],
+  start: Int,
+  length: Int,
+  direction: Direction,
+) -> Bool {
+  (every entry in entries {
+    @holds(entry) and @distance(start, entry.key, direction) < length
+  })
+    and (every key: Int {
+      if @has(key) and @distance(start, key, direction) < length {
+        any entry in entries { entry.key == @wrap(key) }
+      }
+    })
+    and every j in 0..entries.size {
+      every i in 0..j {
+        @distance(start, entries[i].key, direction) < @distance(start, entries[j].key, direction)
+      }
+    }
 }
 
 // Whether an arc runs from a key of the map to the next, with no key between them.

@@ -86,32 +86,65 @@ pub fn Ring.seek(self, slot: Int, direction: Direction) -> read Entry<Int, V>? {
 
 // The entries along an arc, in two runs: those before it crosses zero, and those after.
 pub type Walk<V: Owned> { before_zero: Iter<Int, V>, after_zero: Iter<Int, V> }
+  claim @before_zero.is_valid() and @after_zero.is_valid()
+
+pub spec fn Walk.remaining(self) -> [Entry<Int, V>] {
+  @before_zero.remaining() + @after_zero.remaining()
+}
 
 pub Walk<V> is Iterator {
-  fn next(edit self) -> read Entry<Int, V>? { @before_zero.next() else @after_zero.next() }
+  fn next(edit self) -> read Entry<Int, V>? {
+    claim if result is some(entry) {
+      identical((old self).remaining(), [entry] + @remaining())
+    } else {
+      (old self).remaining().size == 0 and @remaining().size == 0
+    }
+
+    @before_zero.next() else @after_zero.next()
+  }
 }
 
 // Returns the entries in the `count` slots that begin at `start`.
 pub fn Ring.walk(self, start: Int, count: Int, direction: Direction) -> Walk<V> {
   require @circle.has(start), 0 <= count <= @circle.period
 
-  all = @values.iter()
-  match direction {
+  claim @is_sweep(result.remaining(), start, count, direction)
+
+  walk = match direction {
     :clockwise => {
       before = min(count, @circle.period - start)
       Walk {
-        before_zero: all.at_least(start).less_than(start + before),
-        after_zero: all.less_than(count - before),
+        before_zero: @run(start, start + before, direction),
+        after_zero: @run(0, count - before, direction),
       }
     }
     :counterclockwise => {
       before = min(count, start + 1)
       Walk {
-        before_zero: all.at_most(start).greater_than(start - before).descending(),
-        after_zero: all.at_least(@circle.period - (count - before)).descending(),
+        before_zero: @run(start + 1 - before, start + 1, direction),
+        after_zero: @run(@circle.period - (count - before), @circle.period, direction),
       }
     }
   }
+
+  proof @runs_join(
+    walk.before_zero.remaining(),
+    walk.after_zero.remaining(),
+    start,
+    count,
+    direction,
+  )
+  walk
+}
+
+// Returns the entries in the slots `low..high`, in the order that `direction` meets them.
+fn Ring.run(self, low: Int, high: Int, direction: Direction) -> Iter<Int, V> {
+  claim result.is_valid() and @is_run(result.remaining(), low, high, direction)
+
+  ascending = @values.iter().at_least(low).less_than(high)
+  proof ascending.is_ascending_when_valid()
+  prove @is_run(ascending.entries(), low, high, :clockwise)
+  if direction == :clockwise { ascending } else { ascending.descending() }
 }
 
 pub spec fn Ring.holds(self, entry: Entry<Int, V>) -> Bool {
@@ -150,4 +183,52 @@ spec fn are_neighbors<V: Owned>(
       circle.stride(start, end, :clockwise) <= circle.stride(start, other, :clockwise)
     }
   }
+}
+
+spec fn Ring.is_run(
+  self,
+  entries: [Entry<Int, V>],
+  low: Int,
+  high: Int,
+  direction: Direction,
+) -> Bool {
+  (every entry in entries { @holds(entry) and low <= entry.key < high })
+    and (every slot: Int {
+      if @has(slot) and low <= slot < high {
+        any entry in entries { entry.key == slot }
+      }
+    })
+    and every j in 0..entries.size {
+      every i in 0..j {
+        if direction == :clockwise {
+          entries[i].key < entries[j].key
+        } else {
+          entries[i].key > entries[j].key
+        }
+      }
+    }
+}
+
+// Whether these are just the entries that are less than `count` from `start`, nearest first.
+pub spec fn Ring.is_sweep(
+  self,
+  entries: [Entry<Int, V>],
+  start: Int,
+  count: Int,
+  direction: Direction,
+) -> Bool {
+  (every entry in entries {
+    @holds(entry) and @circle.distance(start, entry.key, direction) < count
+  })
+    and (every slot: Int {
+      if @has(slot) and @circle.distance(start, slot, direction) < count {
+        any entry in entries { entry.key == slot }
+      }
+    })
+    and every j in 0..entries.size {
+      every i in 0..j {
+        @circle.distance(start, entries[i].key, direction)
+          < @circle.distance(start, entries[j].key, direction)
+      }
+    }
 }

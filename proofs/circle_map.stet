@@ -64,3 +64,44 @@ proof fn CircleMap.reaches_past_a_gap(self, start: Int, widest: Int) {
     prove @has(last.key) and @distance(start, last.key) >= @period() - length
   }
 }
+
+// A sweep of the slots is a sweep of their keys.
+proof fn CircleMap.sweep_is_kept(
+  self,
+  entries: Entries<V>,
+  start: Int,
+  length: Distance,
+  direction: Direction,
+) {
+  spec slots = entries.walk.remaining()
+  spec keyed = entries.remaining()
+  spec origin = @frame.slot_of(start)
+  spec way = @frame.slot_direction(direction)
+
+  require entries.frame == @frame, @ring.is_sweep(slots, origin, min(length, @period()), way)
+
+  claim @is_sweep(keyed, start, length, direction)
+
+  prove keyed.size == slots.size
+  prove every i in 0..keyed.size {
+    @frame.slot_of(keyed[i].key) == slots[i].key and @holds(keyed[i])
+  }
+
+  prove every i in 0..keyed.size {
+    @distance(start, keyed[i].key, direction) == @ring.circle.distance(origin, slots[i].key, way)
+  } by {
+    @frame.keeps_distance(start, keyed[i].key, direction)
+  }
+
+  prove every key: Int {
+    if @has(key) and @distance(start, key, direction) < length {
+      any entry in keyed { entry.key == @wrap(key) }
+    }
+  } by {
+    @frame.keeps_distance(start, key, direction)
+    prove any found in slots { found.key == @frame.slot_of(key) }
+    prove every i in 0..slots.size {
+      if slots[i].key == @frame.slot_of(key) { keyed[i].key == @wrap(key) }
+    }
+  }
+}

@@ -1,4 +1,4 @@
-// Why putting and removing keep the index of gaps right.
+// Why putting and removing keep the index of gaps right, and why a walk misses nothing.
 
 part of ring
 
@@ -132,4 +132,27 @@ pub proof fn Ring.has_gap_unless_empty(self) {
     @index_has_neighbors(entry.key, @neighbor(entry.key, :clockwise), :clockwise)
     prove @gaps.has(entry.key, @neighbor(entry.key, :clockwise))
   }
+}
+
+proof fn Ring.runs_join(
+  self,
+  first: [Entry<Int, V>],
+  second: [Entry<Int, V>],
+  start: Int,
+  count: Int,
+  direction: Direction,
+) {
+  spec period = @circle.period
+  spec before = min(count, if direction == :clockwise { period - start } else { start + 1 })
+
+  require @circle.has(start), 0 <= count <= period
+  require if direction == :clockwise {
+    @is_run(first, start, start + before, direction)
+      and @is_run(second, 0, count - before, direction)
+  } else {
+    @is_run(first, start + 1 - before, start + 1, direction)
+      and @is_run(second, period - (count - before), period, direction)
+  }
+
+  claim @is_sweep(first + second, start, count, direction) by { cases direction }
 }
