@@ -231,12 +231,29 @@ pub fn CircleMap.sweep(
 // Returns the gap from each key to the next one clockwise, in the order of the keys. Their lengths
 // add up to one period, unless the map is empty. A lone key's gap is a whole turn.
 pub fn CircleMap.gaps(self) -> List<Arc> {
+  claim result.sum(gap => gap.length) == if @is_empty() { 0 } else { @period() }
+  claim every gap in result { @is_gap(gap) }
+  claim @are_keys_in_order(result.map(gap => gap.start))
+
   keys = @iter().map(entry => entry.key)
-  List.filled_by(keys.size, at => {
+  prove @are_keys_in_order(keys)
+  gaps = List.filled_by(keys.size, at => {
     start = keys[at]
     end = if at + 1 < keys.size { keys[at + 1] } else { keys[0] }
     Arc { start, end, length: @ring.circle.gap_length(start, end) }
   })
+
+  prove every at in 0..gaps.size { @is_gap(gaps[at]) } by {
+    @adjacent_keys_bound_a_gap(keys, at, gaps[at])
+  }
+
+  proof if gaps.size > 0 { lengths_add_up(gaps[..gaps.size - 1], keys) }
+  prove (keys.size == 0) == @is_empty() by {
+    prove if @at_or_next(0) is some(entry) { keys.has(entry.key) }
+  }
+
+  prove gaps.map(gap => gap.start) == keys
+  gaps
 }
 
 // Returns the longest of the gaps, or none if the map is empty. Of those that tie, it's the first
@@ -369,6 +386,16 @@ pub spec fn CircleMap.is_sweep(
       every i in 0..j {
         @distance(start, entries[i].key, direction) < @distance(start, entries[j].key, direction)
       }
+    }
+}
+
+pub spec fn CircleMap.are_keys_in_order(self, keys: [Int]) -> Bool {
+  (every key in keys { 0 <= key < @period() and @has(key) })
+    and (every key in 0..@period() {
+      if @has(key) { keys.has(key) }
+    })
+    and every j in 0..keys.size {
+      every i in 0..j { keys[i] < keys[j] }
     }
 }
 

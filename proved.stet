@@ -2,7 +2,7 @@
 // proofs.
 
 import ./circle { Circle }
-import ./circle_map { Arc, CircleMap, Direction, Entry }
+import ./circle_map { Arc, CircleMap, Direction, Distance, Entry }
 
 pub proof fn whole_periods_apart_is_the_same_key(map: CircleMap<Int>, a: Int, b: Int) {
   claim (map.wrap(a) == map.wrap(b)) == ((a - b) % map.period() == 0)
@@ -28,6 +28,16 @@ spec fn is_moved_entry(
 ) -> Bool {
   a = before else return after is none
   after is some(b) and is_moved(map, amount, a.key, b.key) and a.value == b.value
+}
+
+spec fn are_moved_entries(
+  map: CircleMap<Int>,
+  amount: Int,
+  before: [Entry<Int>],
+  after: [Entry<Int>],
+) -> Bool {
+  after.size == before.size
+    and every at in 0..before.size { is_moved_entry(map, amount, before[at], after[at]) }
 }
 
 spec fn is_moved_arc(map: CircleMap<Int>, amount: Int, before: Arc?, after: Arc?) -> Bool {
@@ -126,4 +136,62 @@ pub proof fn widest_gap_rotates(map: CircleMap<Int>, amount: Int, key: Int, move
     prove is_moved(map, amount, before.end, after.end)
     distances_are_kept(map, amount, (before.start, before.end), (after.start, after.end))
   }
+}
+
+pub proof fn sweep_rotates(
+  map: CircleMap<Int>,
+  amount: Int,
+  key: Int,
+  moved: Int,
+  length: Distance,
+  direction: Direction,
+) {
+  require is_moved(map, amount, key, moved)
+
+  spec before = map.sweep(key, length, direction)
+  spec after = rotated(map, amount).sweep(moved, length, direction)
+
+  claim are_moved_entries(map, amount, before.remaining(), after.remaining())
+}
+
+pub proof fn arc_rotates(
+  map: CircleMap<Int>,
+  amount: Int,
+  ends: (Int, Int),
+  moved: (Int, Int),
+  direction: Direction,
+) {
+  require is_moved(map, amount, ends.0, moved.0), is_moved(map, amount, ends.1, moved.1)
+
+  spec before = map.arc(ends.0, ends.1, direction)
+  spec after = rotated(map, amount).arc(moved.0, moved.1, direction)
+
+  claim are_moved_entries(map, amount, before.remaining(), after.remaining())
+
+  distances_are_kept(map, amount, ends, moved)
+  sweep_rotates(
+    map,
+    amount,
+    ends.0,
+    moved.0,
+    map.distance(ends.0, ends.1, direction) + 1,
+    direction,
+  )
+}
+
+pub proof fn iter_rotates(
+  map: CircleMap<Int>,
+  amount: Int,
+  key: Int,
+  moved: Int,
+  direction: Direction,
+) {
+  require is_moved(map, amount, key, moved)
+
+  spec before = map.iter(key, direction)
+  spec after = rotated(map, amount).iter(moved, direction)
+
+  claim are_moved_entries(map, amount, before.remaining(), after.remaining())
+
+  sweep_rotates(map, amount, key, moved, map.period(), direction)
 }

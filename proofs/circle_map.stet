@@ -105,3 +105,23 @@ proof fn CircleMap.sweep_is_kept(
     }
   }
 }
+
+proof fn CircleMap.adjacent_keys_bound_a_gap(self, keys: [Int], at: Int, arc: Arc) {
+  require @are_keys_in_order(keys), 0 <= at < keys.size
+  require arc.start == keys[at], arc.end == if at + 1 < keys.size { keys[at + 1] } else { keys[0] }
+  require arc.length == @ring.circle.stride(arc.start, arc.end, :clockwise)
+
+  claim @is_gap(arc)
+
+  prove every key in keys { not (0 < @distance(arc.start, key) < arc.length) }
+}
+
+// The gaps that don't cross zero add up to the distance from the first key to the last.
+proof fn lengths_add_up(gaps: [Arc], keys: [Int]) {
+  require gaps.size < keys.size,
+    every at in 0..gaps.size { gaps[at].length == keys[at + 1] - keys[at] }
+
+  claim gaps.sum(gap => gap.length) == keys[gaps.size] - keys[0]
+
+  if gaps.size > 0 { lengths_add_up(gaps[..gaps.size - 1], keys) }
+}
