@@ -34,6 +34,8 @@ pub fn Circle.distance(self, start: Int, end: Int, direction: Direction) -> Dist
 // Returns how far it is clockwise from a key to its neighbor. A lone key is its own neighbor, a
 // whole turn away.
 pub fn Circle.gap_length(self, start: Int, end: Int) -> Distance {
+  require @has(start), @has(end)
+
   if start == end { @period } else { @distance(start, end, :clockwise) }
 }
 

@@ -5,6 +5,8 @@
 
 pub module
 
+must only panic explicitly
+
 part proofs/circle_map
 
 import ./circle { Circle }
@@ -49,10 +51,9 @@ pub fn CircleMap.period(self) -> Period { @ring.circle.period }
 pub fn CircleMap.size(self) -> Size { @ring.size() }
 
 pub fn CircleMap.is_empty(self) -> Bool {
-  claim if result {
-    every key: Int { not @has(key) }
-  }
+  claim result == every key: Int { not @has(key) }
 
+  prove if @ring.seek(0, :clockwise) is some(found) { @has(@frame.key_of(found.key)) }
   @size() == 0
 }
 
@@ -83,6 +84,9 @@ pub fn CircleMap.distance(
 
 // Returns how far apart two keys are, by the shorter way round.
 pub fn CircleMap.separation(self, a: Int, b: Int) -> Distance {
+  claim result == @distance(a, b) or result == @distance(b, a)
+  claim 2 * result <= @period()
+
   min(@distance(a, b, :clockwise), @distance(a, b, :counterclockwise))
 }
 

@@ -9,6 +9,14 @@ pub proof fn whole_periods_apart_is_the_same_key(map: CircleMap<Int>, a: Int, b:
   claim if (a - b) % map.period() == 0 { identical(map.get(a), map.get(b)) }
 }
 
+// Editing a value in place changes nothing else.
+pub fn overwrite(edit map: CircleMap<Int>, key: Int, new_value: Int) {
+  claim map.get(key) == if (old map).has(key) { some(new_value) } else { none }
+  claim map.differs_only_at(old map, key)
+
+  if edit map.get(key) is some(value) { value = new_value }
+}
+
 fn rotated(map: CircleMap<Int>, amount: Int) -> CircleMap<Int> {
   var turned = copy map
   turned.rotate(amount)
