@@ -38,8 +38,6 @@ pub fn Frame.rotated(self, amount: Int) -> Frame {
 
   claim every slot in 0..@circle.period {
     @circle.is_same(result.key_of(slot), @key_of(slot) + amount)
-  } by {
-    @circle.sum_is_advance(@key_of(slot), amount)
   }
 
   Frame { ..self, zero: @circle.advance(@zero, @circle.wrap(amount), @ascending.opposite()) }

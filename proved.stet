@@ -107,7 +107,6 @@ pub proof fn next_rotates(
   spec past_key = circle.advance(circle.wrap(key), 1, direction)
   spec past_moved = circle.advance(circle.wrap(moved), 1, direction)
   circle.wraps_to_rotation(key, amount, moved)
-  circle.sum_is_advance(past_key, amount)
   prove past_moved == circle.advance(past_key, circle.wrap(amount), :clockwise)
   at_or_next_rotates(map, amount, past_key, past_moved, direction)
 }

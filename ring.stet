@@ -110,7 +110,7 @@ pub fn Ring.walk(self, start: Int, count: Int, direction: Direction) -> Walk<V> 
 
   claim @is_sweep(result.remaining(), start, count, direction)
 
-  walk = match direction {
+  match direction {
     :clockwise => {
       before = min(count, @circle.period - start)
       Walk {
@@ -126,15 +126,6 @@ pub fn Ring.walk(self, start: Int, count: Int, direction: Direction) -> Walk<V> 
       }
     }
   }
-
-  proof @runs_join(
-    walk.before_zero.remaining(),
-    walk.after_zero.remaining(),
-    start,
-    count,
-    direction,
-  )
-  walk
 }
 
 // Returns the entries in the slots `low..high`, in the order that `direction` meets them.

@@ -13,38 +13,17 @@ proof fn Circle.same_is_transitive(self, a: Int, b: Int, c: Int) {
   require @is_same(a, b), @is_same(b, c)
 
   claim @is_same(a, c)
-
-  @sums_are_same(a, b, b, c)
-}
-
-// A number wraps to the only position that's the same as it.
-proof fn Circle.wraps_to(self, key: Int, position: Int) {
-  require @has(position), @is_same(key, position)
-
-  claim @wrap(key) == position
 }
 
 // Adding to a key is the same as advancing its position.
 pub proof fn Circle.sum_is_advance(self, key: Int, amount: Int) {
   claim @is_same(key + amount, @advance(@wrap(key), @wrap(amount), :clockwise))
-
-  @sums_are_same(key, @wrap(key), amount, @wrap(amount))
-  @same_is_transitive(
-    key + amount,
-    @wrap(key) + @wrap(amount),
-    @advance(@wrap(key), @wrap(amount), :clockwise),
-  )
 }
 
 pub proof fn Circle.wraps_to_rotation(self, key: Int, amount: Int, moved: Int) {
   require @is_same(moved, key + amount)
 
   claim @wrap(moved) == @advance(@wrap(key), @wrap(amount), :clockwise)
-
-  spec position = @advance(@wrap(key), @wrap(amount), :clockwise)
-  @sum_is_advance(key, amount)
-  @same_is_transitive(moved, key + amount, position)
-  @wraps_to(moved, position)
 }
 
 // A key and its mirror image add up to twice the axis.
@@ -54,11 +33,7 @@ pub proof fn Circle.wraps_to_mirror(self, key: Int, axis: Int, moved: Int) {
   claim @advance(@wrap(moved), @wrap(key), :clockwise)
     == @advance(@wrap(axis), @wrap(axis), :clockwise)
 
-  spec sum = @advance(@wrap(moved), @wrap(key), :clockwise)
   spec twice = @advance(@wrap(axis), @wrap(axis), :clockwise)
   @sum_is_advance(moved, key)
-  @sum_is_advance(axis, axis)
   @same_is_transitive(moved + key, axis + axis, twice)
-  @same_is_transitive(sum, moved + key, twice)
-  @wraps_to(sum, twice)
 }

@@ -61,7 +61,6 @@ proof fn CircleMap.reaches_past_a_gap(self, start: Int, widest: Int) {
   if @next(start, :counterclockwise) is some(last) and @at_or_next(start) is some(first) {
     spec length = @ring.circle.gap_length(last.key, first.key)
     prove @is_gap(Arc { start: last.key, end: first.key, length })
-    prove @has(last.key) and @distance(start, last.key) >= @period() - length
   }
 }
 
@@ -112,8 +111,6 @@ proof fn CircleMap.adjacent_keys_bound_a_gap(self, keys: [Int], at: Int, arc: Ar
   require arc.length == @ring.circle.stride(arc.start, arc.end, :clockwise)
 
   claim @is_gap(arc)
-
-  prove every key in keys { not (0 < @distance(arc.start, key) < arc.length) }
 }
 
 // The gaps that don't cross zero add up to the distance from the first key to the last.

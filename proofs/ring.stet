@@ -1,4 +1,4 @@
-// Why putting and removing keep the index of gaps right, and why a walk misses nothing.
+// Why putting and removing keep the index of gaps right, and what follows from that.
 
 part of ring
 
@@ -72,11 +72,11 @@ proof fn split_keeps_index<V: Owned>(
 
   claim is_index_of(now, more)
 
+  // The index changed for just the pairs whose being neighbors did.
   prove every a: Int {
     every b: Int { now.has(a, b) == are_neighbors(was.circle, more, a, b) }
   } by {
     neighbors_change_at_slot(was.circle, fewer, more, before, slot, after, a, b)
-    prove was.has(a, b) == are_neighbors(was.circle, fewer, a, b)
   }
 }
 
@@ -106,7 +106,6 @@ proof fn merge_keeps_index<V: Owned>(
     every b: Int { now.has(a, b) == are_neighbors(was.circle, fewer, a, b) }
   } by {
     neighbors_change_at_slot(was.circle, fewer, more, before, slot, after, a, b)
-    prove was.has(a, b) == are_neighbors(was.circle, more, a, b)
   }
 }
 
@@ -130,29 +129,5 @@ pub proof fn Ring.has_gap_unless_empty(self) {
 
   if @seek(0, :clockwise) is some(entry) {
     @index_has_neighbors(entry.key, @neighbor(entry.key, :clockwise), :clockwise)
-    prove @gaps.has(entry.key, @neighbor(entry.key, :clockwise))
   }
-}
-
-proof fn Ring.runs_join(
-  self,
-  first: [Entry<Int, V>],
-  second: [Entry<Int, V>],
-  start: Int,
-  count: Int,
-  direction: Direction,
-) {
-  spec period = @circle.period
-  spec before = min(count, if direction == :clockwise { period - start } else { start + 1 })
-
-  require @circle.has(start), 0 <= count <= period
-  require if direction == :clockwise {
-    @is_run(first, start, start + before, direction)
-      and @is_run(second, 0, count - before, direction)
-  } else {
-    @is_run(first, start + 1 - before, start + 1, direction)
-      and @is_run(second, period - (count - before), period, direction)
-  }
-
-  claim @is_sweep(first + second, start, count, direction) by { cases direction }
 }
