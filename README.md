@@ -35,7 +35,8 @@ Any Int is a key, and the keys that come back are from 0 to period - 1. Clockwis
 |-|-|
 | `CircleMap<V>.new(period)`, `.of_pairs(period, pairs)` | Makes a map. The period is at least 1. |
 | `put(key, value)`, `remove(key)` | Returns the value that the key had, or none. |
-| `get(key)`, `has(key)` | Looks a key up. The value can be edited in place. |
+| `get(key)`, `has(key)` | Looks a key up. |
+| `update(key, (edit value) => …)` | Edits a value in place, or returns false if the key isn't there. |
 | `size()`, `is_empty()`, `period()` | Describes the map. |
 | `at_or_next(key, direction)` | Returns the entry at `key`, or else the next one. |
 | `next(key, direction)` | Returns the first entry past `key`. A lone entry is its own next. |
@@ -61,7 +62,7 @@ Memory depends on the number of entries, and not on the period. A search, the st
 With a million random keys, bench/main.stet took about 4 µs for a `put` or a `remove`, 1 µs for a search, 0.1 µs for `widest_gap`, 10 ns to rotate and mirror, and 65 MB in all.
 
 ## What's proved
-- Two keys are the same exactly when they differ by whole periods. `put`, `remove` and an edit through `get` change that key and no other.
+- Two keys are the same exactly when they differ by whole periods. `put`, `remove` and `update` change the given key and no other.
 - `at_or_next` and `next` skip no key, and `nearest` returns the closest entry, with a tie going clockwise.
 - `arc`, `sweep` and `iter` give every entry in their range once, in order, and no other.
 - `gaps` gives the gap after each key, and in a nonempty map they add up to exactly one period.
@@ -69,4 +70,4 @@ With a million random keys, bench/main.stet took about 4 µs for a `put` or a `r
 - `rotate` and `mirror` move every entry as described. Rotating the map and a query together rotates the answer of each search, each iterator, `widest_gap` and `covering_arc` (proved.stet).
 - The package's own arithmetic never overflows, for any key, period, rotation or axis.
 
-The proofs are checked for maps of Int, or of Text where the demo is the caller, and rely on the claims of Stet's `sorted` library. `of_pairs` is only tested, and the speeds are only measured. The tests also compare each query with a slow model: after random changes on circles up to the largest period, and for every set of keys on circles of up to 6 positions.
+The proofs are checked for maps of Int, or of Text where the demo is the caller, with an `update` that overwrites the value. They rely on the claims of Stet's `sorted` library. `of_pairs` is only tested, and the speeds are only measured. The tests also compare each query with a slow model: after random changes on circles up to the largest period, and for every set of keys on circles of up to 6 positions.

@@ -96,8 +96,19 @@ pub fn CircleMap.has(self, key: Int) -> Bool {
   @ring.has(@frame.slot_of(key))
 }
 
-// Returns the value itself and not a copy, so `if edit map.get(key) is some(value)` can change it.
-pub fn CircleMap.get(self, key: Int) -> edit V? { @ring.get(@frame.slot_of(key)) }
+// Returns the value of a key, which is borrowed from the map. To change it, use `update`.
+pub fn CircleMap.get(self, key: Int) -> read V? { @ring.get(@frame.slot_of(key)) }
+
+// Lets `change` edit the value of a key in place. Returns false if the key isn't in the map.
+//
+// `get` doesn't lend the value for editing, since a caller that wrote to it would have to prove
+// all of the map's own claims again before any of theirs.
+pub fn CircleMap.update(edit self, key: Int, change: fn(edit V)) -> Bool {
+  claim result == (old self).has(key) and @has(key) == result and @size() == (old self).size()
+  claim @differs_only_at(old self, key)
+
+  @ring.update(@frame.slot_of(key), change)
+}
 
 // Sets the value of a key. Returns the value that it replaces, or none if the key is new.
 pub fn CircleMap.put(edit self, key: Int, take value: V) -> V? {
@@ -240,7 +251,7 @@ pub fn CircleMap.gaps(self) -> List<Arc> {
   claim @are_keys_in_order(result.map(gap => gap.start))
 
   keys = @iter().map(entry => entry.key)
-  prove @are_keys_in_order(keys)
+  proof @lap_has_keys_in_order(@iter().remaining(), keys)
   gaps = List.filled_by(keys.size, at => {
     start = keys[at]
     end = if at + 1 < keys.size { keys[at + 1] } else { keys[0] }

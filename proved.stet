@@ -14,7 +14,7 @@ pub fn overwrite(edit map: CircleMap<Int>, key: Int, new_value: Int) {
   claim map.get(key) == if (old map).has(key) { some(new_value) } else { none }
   claim map.differs_only_at(old map, key)
 
-  if edit map.get(key) is some(value) { value = new_value }
+  _ = map.update(key, (edit value) => { value = new_value })
 }
 
 fn rotated(map: CircleMap<Int>, amount: Int) -> CircleMap<Int> {

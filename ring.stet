@@ -25,7 +25,13 @@ pub fn Ring.size(self) -> Size { @values.size }
 
 pub fn Ring.has(self, slot: Int) -> Bool { @values.has(slot) }
 
-pub fn Ring.get(self, slot: Int) -> edit V? { @values.get(slot) }
+pub fn Ring.get(self, slot: Int) -> read V? { @values.get(slot) }
+
+pub fn Ring.update(edit self, slot: Int, change: fn(edit V)) -> Bool {
+  edit value = @values.get(slot) else return false
+  change(edit value)
+  true
+}
 
 pub fn Ring.put(edit self, slot: Int, take value: V) -> V? {
   require @circle.has(slot)

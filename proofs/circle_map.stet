@@ -105,6 +105,24 @@ proof fn CircleMap.sweep_is_kept(
   }
 }
 
+// A key's distance from 0 is the key itself, so a lap from there meets the keys in order.
+proof fn CircleMap.lap_has_keys_in_order(self, lap: [Entry<V>], keys: [Int]) {
+  require @is_sweep(lap, 0, @period(), :clockwise), keys == lap.map(entry => entry.key)
+
+  claim @are_keys_in_order(keys)
+
+  // These two steps keep the search short.
+  prove every at in 0..keys.size {
+    keys[at] == lap[at].key and keys[at] == @distance(0, lap[at].key)
+  }
+
+  prove every key in 0..@period() {
+    if @has(key) {
+      any entry in lap { entry.key == key }
+    }
+  }
+}
+
 proof fn CircleMap.adjacent_keys_bound_a_gap(self, keys: [Int], at: Int, arc: Arc) {
   require @are_keys_in_order(keys), 0 <= at < keys.size
   require arc.start == keys[at], arc.end == if at + 1 < keys.size { keys[at + 1] } else { keys[0] }

@@ -23,7 +23,7 @@ fn take_step(edit map: CircleMap<Int>, edit model: Model, step: Step) {
       }
     }
     :overwrite(key, new_value) => {
-      if edit map.get(key) is some(value) { value = new_value }
+      expect map.update(key, (edit value) => { value = new_value }) == (model.get(key) is not none)
       if model.get(key) is not none { _ = model.put(key, new_value) }
     }
     :rotate(amount) => {

@@ -18,7 +18,8 @@ test "the later of two values for a key is kept" {
 
 test "a value can be changed in place" {
   var map = compass()
-  if edit map.get(450) is some(name) { name.add(" head") }
+  expect map.update(450, (edit name) => name.add(" head"))
+  expect not map.update(91, (edit name) => name.clear())
   expect map.get(90) == "pier head"
 }
 
