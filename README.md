@@ -67,7 +67,7 @@ With a million random keys, bench/main.stet took about 4 µs for a `put` or a `r
 - `arc`, `sweep` and `iter` give every entry in their range once, in order, and no other.
 - `gaps` gives the gap after each key, and in a nonempty map they add up to exactly one period.
 - `widest_gap` is a gap with no key inside it, none is wider, and a tie goes as described above. `covering_arc` holds every key, and no shorter arc does.
-- `rotate` and `mirror` move every entry as described. Rotating the map and a query together rotates the answer of each search, each iterator, `widest_gap` and `covering_arc` (proved.stet).
+- `rotate` and `mirror` move every entry as described. Rotating the map and a query together rotates the answer of each search, each iterator, `widest_gap` and `covering_arc`, whose query is `ties_from` (proved.stet).
 - The package's own arithmetic never overflows, for any key, period, rotation or axis.
 
 The proofs are checked for maps of Int, or of Text where the demo is the caller, with an `update` that overwrites the value. They rely on the claims of Stet's `sorted` library. `of_pairs` is only tested, and the speeds are only measured. The tests also compare each query with a slow model: after random changes on circles up to the largest period, and for every set of keys on circles of up to 6 positions.
