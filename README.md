@@ -59,7 +59,7 @@ A period below 1 or a negative length is the caller's mistake, and panics. Check
 ## Speed
 Memory depends on the number of entries, and not on the period. A search, the start of an arc, `widest_gap` and `covering_arc` take logarithmic time, and `gaps` takes linear time. `put` and `remove` edit the entries and an index of the gaps, each of which is a `sorted.SortedMap`.
 
-With a million random keys, bench/main.stet took about 4 µs for a `put` or a `remove`, 1 µs for a search, 0.1 µs for `widest_gap`, 10 ns to rotate and mirror, and 65 MB in all.
+With a million random keys, bench/main.stet took about 5 µs for a `put` or a `remove`, 1 µs for a search, 0.1 µs for `widest_gap`, 10 ns to rotate and mirror, and 65 MB in all.
 
 ## What's proved
 - Two keys are the same exactly when they differ by whole periods. `put`, `remove` and `update` change the given key and no other.
