@@ -12,6 +12,8 @@ pub type GapIndex { pub readonly circle: Circle, gaps: SortedMap<(Int, Int), ()>
 
 pub fn GapIndex.new(circle: Circle) -> GapIndex { GapIndex { circle, gaps: SortedMap.new() } }
 
+pub fn GapIndex.size(self) -> Size { @gaps.size }
+
 // Adds the gap that runs clockwise from `start` to `end`.
 pub fn GapIndex.add(edit self, start: Int, end: Int) {
   require @circle.has(start), @circle.has(end)
@@ -21,6 +23,8 @@ pub fn GapIndex.add(edit self, start: Int, end: Int) {
       @has(a, b) == ((old self).has(a, b) or (a == start and b == end))
     }
   }
+
+  claim @size() == (old self).size() + if (old self).has(start, end) { 0 } else { 1 }
 
   _ = @gaps.put((@circle.gap_length(start, end), start), ())
 }
@@ -33,6 +37,8 @@ pub fn GapIndex.remove(edit self, start: Int, end: Int) {
       @has(a, b) == ((old self).has(a, b) and not (a == start and b == end))
     }
   }
+
+  claim @size() == (old self).size() - if (old self).has(start, end) { 1 } else { 0 }
 
   _ = @gaps.remove((@circle.gap_length(start, end), start))
 }

@@ -1,8 +1,7 @@
-// Laws that compare several calls. This file isn't a `pub module`, so it's only here for its
-// proofs.
+// Laws that cover several calls. This file isn't a `pub module`, so it's only here for its proofs.
 
 import ./circle { Circle }
-import ./circle_map { Arc, CircleMap, Direction, Distance, Entry }
+import ./circle_map { Arc, CircleMap, Direction, Distance, Entry, Period }
 
 pub proof fn whole_periods_apart_is_the_same_key(map: CircleMap<Int>, a: Int, b: Int) {
   claim (map.wrap(a) == map.wrap(b)) == ((a - b) % map.period() == 0)
@@ -15,6 +14,52 @@ pub fn overwrite(edit map: CircleMap<Int>, key: Int, new_value: Int) {
   claim map.differs_only_at(old map, key)
 
   _ = map.update(key, (edit value) => { value = new_value })
+}
+
+// These calls never panic or hang, even in the libraries that they use. A new call belongs here,
+// unless it adds or removes entries.
+pub fn calls_return(
+  edit map: CircleMap<Int>,
+  a: Int,
+  b: Int,
+  length: Distance,
+  direction: Direction,
+) {
+  claim never panics
+  claim terminates
+
+  _ = (map.period(), map.size(), map.is_empty(), map.has(a), map.get(a))
+  _ = (map.wrap(a), map.distance(a, b, direction), map.separation(a, b))
+  _ = (map.at_or_next(a, direction), map.next(a, direction), map.nearest(a))
+  _ = (map.gaps(), map.widest_gap(a), map.covering_arc(a))
+  for _ in map.iter(a, direction) {}
+  for _ in map.arc(a, b, direction) {}
+  for _ in map.sweep(a, length, direction) {}
+  _ = map.update(a, (edit value) => { value = b })
+  map.rotate(a)
+  map.mirror(b)
+}
+
+// A SortedMap panics when it passes 2^48 entries, which is the call of `panic` that `stet add`
+// reports. No machine has the memory for even this many.
+const max_entries = 1 << 47
+
+pub fn put_returns(edit map: CircleMap<Int>, key: Int, value: Int) {
+  require map.size() <= max_entries
+
+  claim never panics
+  claim terminates
+
+  _ = map.put(key, value)
+}
+
+pub fn remove_returns(edit map: CircleMap<Int>, key: Int) {
+  require map.size() <= max_entries
+
+  claim never panics
+  claim terminates
+
+  _ = map.remove(key)
 }
 
 fn rotated(map: CircleMap<Int>, amount: Int) -> CircleMap<Int> {

@@ -16,6 +16,7 @@ pub type Ring<V: Owned> {
     if @values.has(slot) { @circle.has(slot) }
   }
   claim is_index_of(@gaps, @values)
+  claim @gaps.size() == @values.size
 
 pub fn Ring.new(circle: Circle) -> Ring<V> {
   Ring { circle, values: SortedMap.new(), gaps: GapIndex.new(circle) }
@@ -41,6 +42,7 @@ pub fn Ring.put(edit self, slot: Int, take value: V) -> V? {
   // The new entry splits a gap in two, unless it's the first.
   before = @neighbor(slot, :counterclockwise)
   after = @neighbor(slot, :clockwise)
+  proof @index_has_neighbors(before, after, :clockwise)
   @gaps.remove(before, after)
   @gaps.add(before, slot)
   @gaps.add(slot, after)
@@ -55,9 +57,11 @@ pub fn Ring.remove(edit self, slot: Int) -> V? {
   // The gaps on either side become one, unless this is the last entry.
   before = @neighbor(slot, :counterclockwise)
   after = @neighbor(slot, :clockwise)
-  @gaps.add(before, after)
+  proof @index_has_neighbors(before, slot, :clockwise)
+  proof @index_has_neighbors(slot, after, :clockwise)
   @gaps.remove(before, slot)
   @gaps.remove(slot, after)
+  if before != slot { @gaps.add(before, after) }
   removed = @values.remove(slot)
   proof merge_keeps_index(old @gaps, @gaps, old @values, @values, before, slot, after)
   removed
