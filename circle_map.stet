@@ -59,7 +59,7 @@ pub fn CircleMap.size(self) -> Size { @ring.size() }
 pub fn CircleMap.is_empty(self) -> Bool {
   claim result == every key: Int { not @has(key) }
 
-  prove if @ring.seek(0, :clockwise) is some(found) { @has(@frame.key_of(found.key)) }
+  proof @has_key_unless_empty()
   @size() == 0
 }
 
@@ -154,15 +154,7 @@ pub fn CircleMap.at_or_next(self, key: Int, direction: Direction = :clockwise) -
   claim cost.steps() <= max_search_steps
 
   found = try @ring.seek(@frame.slot_of(key), @frame.slot_direction(direction))
-  proof @frame.keeps_distance(key, @frame.key_of(found.key), direction)
-  prove every other: Int {
-    if @has(other) {
-      @distance(key, @frame.key_of(found.key), direction) <= @distance(key, other, direction)
-    }
-  } by {
-    @frame.keeps_distance(key, other, direction)
-  }
-
+  proof @first_slot_has_first_key(key, direction, found.key)
   Entry { key: @frame.key_of(found.key), value: found.value }
 }
 
@@ -280,16 +272,7 @@ pub fn CircleMap.gaps(self) -> List<Arc> {
     Arc { start, end, length: @ring.circle.gap_length(start, end) }
   })
 
-  prove every at in 0..gaps.size { @is_gap(gaps[at]) } by {
-    @adjacent_keys_bound_a_gap(keys, at, gaps[at])
-  }
-
-  proof if gaps.size > 0 { lengths_add_up(gaps[..gaps.size - 1], keys) }
-  prove (keys.size == 0) == @is_empty() by {
-    prove if @at_or_next(0) is some(entry) { keys.has(entry.key) }
-  }
-
-  prove gaps.map(gap => gap.start) == keys
+  proof @keys_bound_the_gaps(keys, gaps)
   gaps
 }
 
@@ -347,20 +330,8 @@ pub fn CircleMap.covering_arc(self, ties_from: Int = 0) -> Arc? {
   claim cost.steps() <= max_search_steps
 
   gap = try @widest_gap(ties_from)
-  prove every key: Int {
-    if @has(key) { @distance(gap.end, key) <= @period() - gap.length }
-  } by {
-    prove @has(@wrap(key))
-  }
-
-  prove every start: Int {
-    any key: Int {
-      @has(key) and @distance(start, key) >= @period() - gap.length
-    }
-  } by {
-    @reaches_past_a_gap(start, gap.length)
-  }
-
+  proof @rest_holds_every_key(gap)
+  proof @no_shorter_arc_holds_every_key(gap.length)
   Arc { start: gap.end, end: gap.start, length: @period() - gap.length }
 }
 

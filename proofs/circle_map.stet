@@ -2,6 +2,26 @@
 
 part of circle_map
 
+proof fn CircleMap.has_key_unless_empty(self) {
+  claim (@size() == 0) == every key: Int { not @has(key) }
+
+  prove if @ring.seek(0, :clockwise) is some(found) { @has(@frame.key_of(found.key)) }
+}
+
+proof fn CircleMap.first_slot_has_first_key(self, key: Int, direction: Direction, slot: Int) {
+  require @ring.circle.has(slot)
+  require @ring.is_first_from(@frame.slot_of(key), @frame.slot_direction(direction), slot)
+
+  claim every other: Int {
+    if @has(other) {
+      @distance(key, @frame.key_of(slot), direction) <= @distance(key, other, direction)
+    }
+  } by {
+    @frame.keeps_distance(key, @frame.key_of(slot), direction)
+    @frame.keeps_distance(key, other, direction)
+  }
+}
+
 // A gap between keys is a gap between their slots, and is as long.
 proof fn CircleMap.gap_is_indexed(self, arc: Arc) {
   spec start = @frame.slot_of(arc.start)
@@ -47,6 +67,38 @@ proof fn CircleMap.order_is_kept(self, a: Arc, b: Arc, ties_from: Int) {
   @gap_is_indexed(b)
   @frame.keeps_distance(ties_from, a.start, :clockwise)
   @frame.keeps_distance(ties_from, b.start, :clockwise)
+}
+
+// The rest of the circle from a gap holds every key.
+proof fn CircleMap.rest_holds_every_key(self, gap: Arc) {
+  require @is_gap(gap)
+
+  claim every key: Int {
+    if @has(key) { @distance(gap.end, key) <= @period() - gap.length }
+  } by {
+    @is_outside_gap(gap, key)
+  }
+}
+
+proof fn CircleMap.is_outside_gap(self, gap: Arc, key: Int) {
+  require @is_gap(gap), @has(key)
+
+  claim @distance(gap.end, key) <= @period() - gap.length
+
+  prove @has(@wrap(key))
+}
+
+proof fn CircleMap.no_shorter_arc_holds_every_key(self, widest: Int) {
+  require not @is_empty(),
+    every gap: Arc {
+      if @is_gap(gap) { gap.length <= widest }
+    }
+
+  claim every start: Int {
+    any key: Int { @has(key) and @distance(start, key) >= @period() - widest }
+  } by {
+    @reaches_past_a_gap(start, widest)
+  }
 }
 
 // An arc from `start` that holds every key leaves out at most the gap that `start` is in.
@@ -121,6 +173,28 @@ proof fn CircleMap.lap_has_keys_in_order(self, lap: [Entry<V>], keys: [Int]) {
       any entry in lap { entry.key == key }
     }
   }
+}
+
+// The arcs from each key to the next are the map's gaps.
+proof fn CircleMap.keys_bound_the_gaps(self, keys: [Int], gaps: [Arc]) {
+  require @are_keys_in_order(keys), gaps.size == keys.size
+  require every at in 0..gaps.size {
+    gaps[at].start == keys[at]
+      and gaps[at].end == (if at + 1 < keys.size { keys[at + 1] } else { keys[0] })
+      and gaps[at].length == @ring.circle.stride(gaps[at].start, gaps[at].end, :clockwise)
+  }
+
+  claim gaps.sum(gap => gap.length) == if @is_empty() { 0 } else { @period() }
+  claim every gap in gaps { @is_gap(gap) }
+  claim gaps.map(gap => gap.start) == keys
+
+  prove every at in 0..gaps.size { @is_gap(gaps[at]) } by {
+    @adjacent_keys_bound_a_gap(keys, at, gaps[at])
+  }
+
+  if gaps.size > 0 { lengths_add_up(gaps[..gaps.size - 1], keys) }
+  prove if @at_or_next(0) is some(entry) { keys.has(entry.key) }
+  prove (keys.size == 0) == @is_empty()
 }
 
 proof fn CircleMap.adjacent_keys_bound_a_gap(self, keys: [Int], at: Int, arc: Arc) {
