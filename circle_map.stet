@@ -310,6 +310,7 @@ pub fn CircleMap.widest_gap(self, ties_from: Int = 0) -> Arc? {
 // circle from `widest_gap(ties_from)`, so a lone key's has length 0.
 pub fn CircleMap.covering_arc(self, ties_from: Int = 0) -> Arc? {
   claim (result is none) == @is_empty()
+  claim if result is some(arc) { 0 <= arc.start < @period() and 0 <= arc.end < @period() }
   claim if result is some(arc) {
     @has(arc.start) and @has(arc.end) and arc.length == @distance(arc.start, arc.end)
   }
@@ -327,11 +328,25 @@ pub fn CircleMap.covering_arc(self, ties_from: Int = 0) -> Arc? {
     }
   }
 
+  // Of the arcs that are as short, it's the first to end at `ties_from` or clockwise of it.
+  claim if result is some(arc) {
+    every end: Int {
+      if @can_cover_up_to(end, arc.length) {
+        @distance(ties_from, arc.end) <= @distance(ties_from, end)
+      }
+    }
+  }
+
+  claim if result is some(arc) {
+    @widest_gap(ties_from) == Arc { start: arc.end, end: arc.start, length: @period() - arc.length }
+  }
+
   claim cost.steps() <= max_search_steps
 
   gap = try @widest_gap(ties_from)
   proof @rest_holds_every_key(gap)
   proof @no_shorter_arc_holds_every_key(gap.length)
+  proof @no_tied_arc_ends_sooner(gap, ties_from)
   Arc { start: gap.end, end: gap.start, length: @period() - gap.length }
 }
 
@@ -435,4 +450,11 @@ pub spec fn CircleMap.is_chosen_over(self, gap: Arc, other: Arc, ties_from: Int)
   gap.length > other.length
     or (gap.length == other.length
       and @distance(ties_from, gap.start) <= @distance(ties_from, other.start))
+}
+
+// Whether the arc of this length that ends at `end` holds every key.
+pub spec fn CircleMap.can_cover_up_to(self, end: Int, length: Int) -> Bool {
+  every key: Int {
+    if @has(key) { @distance(key, end) <= length }
+  }
 }

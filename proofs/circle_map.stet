@@ -101,6 +101,44 @@ proof fn CircleMap.no_shorter_arc_holds_every_key(self, widest: Int) {
   }
 }
 
+proof fn CircleMap.no_tied_arc_ends_sooner(self, widest: Arc, ties_from: Int) {
+  require @is_gap(widest),
+    every gap: Arc {
+      if @is_gap(gap) { @is_chosen_over(widest, gap, ties_from) }
+    }
+
+  claim every end: Int {
+    if @can_cover_up_to(end, @period() - widest.length) {
+      @distance(ties_from, widest.start) <= @distance(ties_from, end)
+    }
+  } by {
+    @tied_arc_ends_at_a_gap(widest, ties_from, end)
+  }
+}
+
+// An arc that holds every key leaves out at most the gap that its end is in.
+proof fn CircleMap.tied_arc_ends_at_a_gap(self, widest: Arc, ties_from: Int, end: Int) {
+  require @is_gap(widest), @can_cover_up_to(end, @period() - widest.length)
+  require every gap: Arc {
+    if @is_gap(gap) { @is_chosen_over(widest, gap, ties_from) }
+  }
+
+  claim @distance(ties_from, widest.start) <= @distance(ties_from, end)
+
+  if @at_or_next(end, :counterclockwise) is some(last) and @next(end) is some(first) {
+    spec gap = Arc {
+      start: last.key,
+      end: first.key,
+      length: @ring.circle.gap_length(last.key, first.key),
+    }
+
+    prove @is_gap(gap)
+    prove @distance(first.key, end) <= @period() - widest.length
+    prove @is_chosen_over(widest, gap, ties_from)
+    prove gap.length == widest.length and last.key == @wrap(end)
+  }
+}
+
 // An arc from `start` that holds every key leaves out at most the gap that `start` is in.
 proof fn CircleMap.reaches_past_a_gap(self, start: Int, widest: Int) {
   require not @is_empty(),
