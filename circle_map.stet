@@ -46,8 +46,15 @@ pub fn CircleMap.new(period: Period) -> CircleMap<V> {
 
 // Returns a map of these keys and values. If a key comes up twice, its later value is kept.
 pub fn CircleMap.of_pairs(period: Period, take pairs: List<(Int, V)>) -> CircleMap<V> {
+  claim result.period() == period and result.is_map_of(old pairs)
+
   var map = CircleMap<V>.new(period)
-  for (key, value) in take pairs { _ = map.put(key, value) }
+  for at, (key, value) in take pairs {
+    invariant map.period() == period and map.is_map_of((old pairs)[..at])
+
+    _ = map.put(key, value)
+  }
+
   map
 }
 
@@ -386,6 +393,17 @@ pub spec fn CircleMap.differs_only_at(self, before: CircleMap<V>, key: Int) -> B
   @period() == before.period() and every other: Int {
     @wrap(other) == @wrap(key) or identical(@get(other), before.get(other))
   }
+}
+
+// Whether the map has just the keys of these pairs, each with the last value that it's given.
+pub spec fn CircleMap.is_map_of(self, pairs: [(Int, V)]) -> Bool {
+  (every key: Int {
+    @has(key) == any pair in pairs { @wrap(pair.0) == @wrap(key) }
+  })
+    and every at in 0..pairs.size {
+      identical(@get(pairs[at].0), some(pairs[at].1))
+        or any later in at + 1..pairs.size { @wrap(pairs[later].0) == @wrap(pairs[at].0) }
+    }
 }
 
 pub spec fn CircleMap.holds(self, entry: Entry<V>) -> Bool {

@@ -104,6 +104,14 @@ test "the largest circle agrees with the model" (steps: List<(Step, Int, Int)>) 
   run(Int.max_value(), steps)
 }
 
+test "a map of pairs agrees with the model" (period: SmallPeriod, pairs: List<(Int, Int)>) {
+  map = CircleMap<Int>.of_pairs(period, pairs)
+  var model = Model { period }
+  for (key, value) in pairs { _ = model.put(key, value) }
+  compare_at(map, model, 0)
+  compare_gaps(map, model, 0)
+}
+
 test "every small circle agrees with the model, however it's turned" {
   period = each(1..=6)
   occupied = each(0..1 << period)
