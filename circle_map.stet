@@ -268,6 +268,7 @@ pub fn CircleMap.sweep(
 // add up to one period, unless the map is empty. A lone key's gap is a whole turn.
 pub fn CircleMap.gaps(self) -> List<Arc> {
   claim result.sum(gap => gap.length) == if @is_empty() { 0 } else { @period() }
+  claim every gap: Arc { result.has(gap) == @is_gap(gap) }
   claim every gap in result { @is_gap(gap) }
   claim @are_keys_in_order(result.map(gap => gap.start))
 
@@ -280,6 +281,7 @@ pub fn CircleMap.gaps(self) -> List<Arc> {
   })
 
   proof @keys_bound_the_gaps(keys, gaps)
+  proof @no_gap_is_left_out(keys, gaps)
   gaps
 }
 

@@ -101,6 +101,10 @@ spec fn is_moved_arc(map: CircleMap<Int>, amount: Int, before: Arc?, after: Arc?
     and is_moved(map, amount, a.end, b.end)
 }
 
+spec fn is_on_circle(map: CircleMap<Int>, arc: Arc) -> Bool {
+  0 <= arc.start < map.period() and 0 <= arc.end < map.period()
+}
+
 proof fn distances_are_kept(
   map: CircleMap<Int>,
   amount: Int,
@@ -188,6 +192,72 @@ pub proof fn widest_gap_rotates(map: CircleMap<Int>, amount: Int, key: Int, move
     prove is_moved(map, amount, before.end, after.end)
     distances_are_kept(map, amount, (before.start, before.end), (after.start, after.end))
   }
+}
+
+// The list of gaps begins at the lowest key, so a rotation may change which gap comes first.
+pub proof fn gaps_rotate(map: CircleMap<Int>, amount: Int, gap: Arc, moved: Arc) {
+  require is_on_circle(map, gap), is_on_circle(map, moved), is_moved_arc(map, amount, gap, moved)
+
+  spec turned = rotated(map, amount)
+
+  claim map.gaps().has(gap) == turned.gaps().has(moved)
+
+  spec circle = Circle { period: map.period() }
+  distances_are_kept(map, amount, (gap.start, gap.end), (moved.start, moved.end))
+  prove map.has(gap.start) == turned.has(moved.start) and map.has(gap.end) == turned.has(moved.end)
+  if map.is_gap(gap) {
+    prove every key in 0..map.period() {
+      if turned.has(key) { not (0 < turned.distance(moved.start, key) < moved.length) }
+    } by {
+      key_was_moved(
+        map,
+        amount,
+        gap.start,
+        moved.start,
+        circle.advance(key, circle.wrap(amount), :counterclockwise),
+        key,
+      )
+    }
+  }
+
+  if turned.is_gap(moved) {
+    prove every key in 0..map.period() {
+      if map.has(key) { not (0 < map.distance(gap.start, key) < gap.length) }
+    } by {
+      key_was_moved(
+        map,
+        amount,
+        gap.start,
+        moved.start,
+        key,
+        circle.advance(key, circle.wrap(amount), :clockwise),
+      )
+    }
+  }
+
+  prove map.is_gap(gap) == turned.is_gap(moved)
+}
+
+proof fn key_was_moved(
+  map: CircleMap<Int>,
+  amount: Int,
+  start: Int,
+  moved_start: Int,
+  key: Int,
+  moved: Int,
+) {
+  spec circle = Circle { period: map.period() }
+  spec turned = rotated(map, amount)
+
+  require is_moved(map, amount, start, moved_start)
+  require circle.has(key), moved == circle.advance(key, circle.wrap(amount), :clockwise)
+
+  claim map.has(key) == turned.has(moved)
+  claim map.distance(start, key) == turned.distance(moved_start, moved)
+
+  circle.sum_is_advance(key, amount)
+  prove is_moved(map, amount, key, moved)
+  distances_are_kept(map, amount, (start, key), (moved_start, moved))
 }
 
 pub proof fn sweep_rotates(

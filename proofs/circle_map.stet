@@ -235,6 +235,29 @@ proof fn CircleMap.keys_bound_the_gaps(self, keys: [Int], gaps: [Arc]) {
   prove (keys.size == 0) == @is_empty()
 }
 
+// A key has only one gap, so a list with a gap for each key has them all.
+proof fn CircleMap.no_gap_is_left_out(self, keys: [Int], gaps: [Arc]) {
+  require @are_keys_in_order(keys), gaps.map(gap => gap.start) == keys
+  require every gap in gaps { @is_gap(gap) }
+
+  claim every gap: Arc { gaps.has(gap) == @is_gap(gap) } by { @gap_is_listed(keys, gaps, gap) }
+}
+
+proof fn CircleMap.gap_is_listed(self, keys: [Int], gaps: [Arc], arc: Arc) {
+  require @are_keys_in_order(keys), gaps.map(gap => gap.start) == keys
+  require every gap in gaps { @is_gap(gap) }
+
+  claim if @is_gap(arc) { gaps.has(arc) }
+
+  if @is_gap(arc) {
+    prove keys.has(arc.start)
+    if keys.find(arc.start) is some(at) {
+      prove gaps[at].start == arc.start and @is_gap(gaps[at])
+      prove gaps[at] == arc
+    }
+  }
+}
+
 proof fn CircleMap.adjacent_keys_bound_a_gap(self, keys: [Int], at: Int, arc: Arc) {
   require @are_keys_in_order(keys), 0 <= at < keys.size
   require arc.start == keys[at], arc.end == if at + 1 < keys.size { keys[at + 1] } else { keys[0] }
