@@ -255,8 +255,6 @@ proof fn key_was_moved(
   claim map.has(key) == turned.has(moved)
   claim map.distance(start, key) == turned.distance(moved_start, moved)
 
-  circle.sum_is_advance(key, amount)
-  prove is_moved(map, amount, key, moved)
   distances_are_kept(map, amount, (start, key), (moved_start, moved))
 }
 

@@ -201,15 +201,9 @@ proof fn CircleMap.lap_has_keys_in_order(self, lap: [Entry<V>], keys: [Int]) {
 
   claim @are_keys_in_order(keys)
 
-  // These two steps keep the search short.
+  // This step keeps the search short.
   prove every at in 0..keys.size {
     keys[at] == lap[at].key and keys[at] == @distance(0, lap[at].key)
-  }
-
-  prove every key in 0..@period() {
-    if @has(key) {
-      any entry in lap { entry.key == key }
-    }
   }
 }
 
@@ -226,13 +220,10 @@ proof fn CircleMap.keys_bound_the_gaps(self, keys: [Int], gaps: [Arc]) {
   claim every gap in gaps { @is_gap(gap) }
   claim gaps.map(gap => gap.start) == keys
 
-  prove every at in 0..gaps.size { @is_gap(gaps[at]) } by {
-    @adjacent_keys_bound_a_gap(keys, at, gaps[at])
-  }
+  prove every at in 0..gaps.size { @is_gap(gaps[at]) }
 
   if gaps.size > 0 { lengths_add_up(gaps[..gaps.size - 1], keys) }
   prove if @at_or_next(0) is some(entry) { keys.has(entry.key) }
-  prove (keys.size == 0) == @is_empty()
 }
 
 // A key has only one gap, so a list with a gap for each key has them all.
@@ -249,21 +240,10 @@ proof fn CircleMap.gap_is_listed(self, keys: [Int], gaps: [Arc], arc: Arc) {
 
   claim if @is_gap(arc) { gaps.has(arc) }
 
-  if @is_gap(arc) {
-    prove keys.has(arc.start)
-    if keys.find(arc.start) is some(at) {
-      prove gaps[at].start == arc.start and @is_gap(gaps[at])
-      prove gaps[at] == arc
-    }
+  if @is_gap(arc) and keys.find(arc.start) is some(at) {
+    prove gaps[at].start == arc.start and @is_gap(gaps[at])
+    prove gaps[at] == arc
   }
-}
-
-proof fn CircleMap.adjacent_keys_bound_a_gap(self, keys: [Int], at: Int, arc: Arc) {
-  require @are_keys_in_order(keys), 0 <= at < keys.size
-  require arc.start == keys[at], arc.end == if at + 1 < keys.size { keys[at + 1] } else { keys[0] }
-  require arc.length == @ring.circle.stride(arc.start, arc.end, :clockwise)
-
-  claim @is_gap(arc)
 }
 
 // The gaps that don't cross zero add up to the distance from the first key to the last.

@@ -76,6 +76,7 @@ proof fn split_keeps_index<V: Owned>(
   prove every a: Int {
     every b: Int { now.has(a, b) == are_neighbors(was.circle, more, a, b) }
   } by {
+    // Those are the pairs that begin at `before` or at `slot`.
     neighbors_change_at_slot(was.circle, fewer, more, before, slot, after, a, b)
   }
 }
