@@ -28,6 +28,7 @@ pub fn calls_return(
   claim never panics
   claim terminates
 
+  _ = CircleMap<Int>.new(map.period())
   _ = (map.period(), map.size(), map.is_empty(), map.has(a), map.get(a))
   _ = (map.wrap(a), map.distance(a, b, direction), map.separation(a, b))
   _ = (map.at_or_next(a, direction), map.next(a, direction), map.nearest(a))

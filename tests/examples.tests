@@ -1,4 +1,4 @@
-import circle_map { Arc, CircleMap, Entries, Period }
+import circle_map { Arc, CircleMap, Distance, Entries, Period }
 
 fn compass() -> CircleMap<Text> {
   CircleMap<Text>.of_pairs(360, [(350, "buoy"), (10, "light"), (90, "pier")])
@@ -24,6 +24,7 @@ test "a value can be changed in place" {
 }
 
 expect Period.of(0) is none and Period.of(-360) is none and Period.of(1) == 1
+expect Distance.of(-1) is none and Distance.of(0) == 0
 
 test "the next entry is found across zero, in either direction" {
   map = compass()
