@@ -12,3 +12,5 @@
 5. The widest gap is empty, no gap is wider, and no arc that holds every key is shorter than the covering arc, whatever was put or removed before.
 6. Rotating or mirroring moves every entry and loses none, and rotating the map and a query together rotates the answer.
 7. No key, period or rotation is too large or too negative to give the right answer.
+8. Rotating and mirroring take constant time, and no search, put or removal visits every entry, so the widest gap is always at hand.
+9. No call hangs, and none with valid arguments panics on a map that fits in memory.

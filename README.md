@@ -62,12 +62,25 @@ Memory depends on the number of entries, and not on the period. A search, the st
 With a million random keys, bench/main.stet took about 5 µs for a `put` or a `remove`, 1 µs for a search, 0.1 µs for `widest_gap`, 10 ns to rotate and mirror, and 65 MB in all.
 
 ## What's proved
-- Two keys are the same exactly when they differ by whole periods. `put`, `remove` and `update` change the given key and no other.
+- Two keys are the same exactly when they differ by whole periods. `put`, `remove` and `update` change the given key and no other. `of_pairs` has just the keys that it's given, each with its last value.
 - `at_or_next` and `next` skip no key, and `nearest` returns the closest entry, with a tie going clockwise.
 - `arc`, `sweep` and `iter` give every entry in their range once, in order, and no other.
-- `gaps` gives the gap after each key, and in a nonempty map they add up to exactly one period.
-- `widest_gap` is a gap with no key inside it, none is wider, and a tie goes as described above. `covering_arc` holds every key, and no shorter arc does.
-- `rotate` and `mirror` move every entry as described. Rotating the map and a query together rotates the answer of each search, each iterator, `widest_gap` and `covering_arc`, whose query is `ties_from` (proved.stet).
-- The package's own arithmetic never overflows, for any key, period, rotation or axis.
+- `gaps` gives the gap after each key, in order, and in a nonempty map they add up to exactly one period.
+- `widest_gap` is a gap with no key inside it, none is wider, and a tie goes as described above.
+- `covering_arc` is the rest of the circle from that gap, and its ends are keys from 0 to period - 1. It holds every key, and no shorter arc does. Of equal ones, it's the first that ends at `ties_from` or clockwise of it.
+- `rotate` and `mirror` move every entry as described. Rotating the map and a query together rotates the answer of each search, each iterator, `widest_gap` and `covering_arc`, whose query is `ties_from`. `gaps` lists the same gaps, rotated, though another may now come first (proved.stet).
+- `rotate` and `mirror` take no steps, where a step is about one pass of a loop. However large the map is, `get`, `has`, each search, `widest_gap`, `covering_arc` and the start of an iterator take at most 1,000 steps, and each entry of an iterator takes at most 10.
+- The package's own arithmetic never overflows, for any key, period, rotation or axis, and every call ends.
+- No call with valid arguments panics, short of running out of memory. For `put` and `remove`, that's proved up to 2^47 entries. It isn't proved for `of_pairs`, which only calls `new` and `put`.
 
-The proofs are checked for maps of Int, or of Text where the demo is the caller, with an `update` that overwrites the value. They rely on the claims of Stet's `sorted` library. `of_pairs` is only tested, and the speeds are only measured. The tests also compare each query with a slow model: after random changes on circles up to the largest period, and for every set of keys on circles of up to 6 positions.
+The one call of `panic` that `stet add` reports is a SortedMap's limit of 2^48 entries, which would take petabytes of memory to reach.
+
+**Where the proofs stop.** They're checked for maps of Int, with an `update` that overwrites the value. The claims on the calls that the demo makes are also checked for Text. They rely on the claims of Stet's `sorted` library, and on Stet's way of counting steps.
+
+`stet prove` prints "Not proved, since this program doesn't build their code" for the invariant in `of_pairs`. It does that if any one program here, such as the demo, doesn't call the function. The invariant is proved with the package, and a false one fails the run.
+
+## What's only tested
+- The defaults in the table above, and an `update` that edits a value some other way.
+- That `put` and `remove` don't visit every entry, and that `gaps` doesn't take quadratic time. test/large_map.stet fails if it can't fill, list and empty a map of half a million keys in a minute, which normally takes about 3 seconds.
+
+The tests also compare each query with a slow model: after random changes on circles up to the largest period, and for every set of keys on circles of up to 6 positions. The other figures under Speed are only measured.
