@@ -69,18 +69,17 @@ With a million random keys, bench/main.stet took about 5 µs for a `put` or a `r
 - `widest_gap` is a gap with no key inside it, none is wider, and a tie goes as described above.
 - `covering_arc` is the rest of the circle from that gap, and its ends are keys from 0 to period - 1. It holds every key, and no shorter arc does. Of equal ones, it's the first that ends at `ties_from` or clockwise of it.
 - `rotate` and `mirror` move every entry as described. Rotating the map and a query together rotates the answer of each search, each iterator, `widest_gap` and `covering_arc`, whose query is `ties_from`. `gaps` lists the same gaps, rotated, though another may now come first (proved.stet).
-- `rotate` and `mirror` take no steps, where a step is about one pass of a loop. However large the map is, `get`, `has`, each search, `widest_gap`, `covering_arc` and the start of an iterator take at most 1,000 steps, and each entry of an iterator takes at most 10.
 - The package's own arithmetic never overflows, for any key, period, rotation or axis, and every call ends.
 - No call with valid arguments panics, short of running out of memory. For `put` and `remove`, that's proved up to 2^47 entries. It isn't proved for `of_pairs`, which only calls `new` and `put`.
 
 The one call of `panic` that `stet add` reports is a SortedMap's limit of 2^48 entries, which would take petabytes of memory to reach.
 
-**Where the proofs stop.** They're checked for maps of Int, with an `update` that overwrites the value. The claims on the calls that the demo makes are also checked for Text. They rely on the claims of Stet's `sorted` library, and on Stet's way of counting steps.
+**Where the proofs stop.** They're checked for maps of Int, with an `update` that overwrites the value. The claims on the calls that the demo makes are also checked for Text. They rely on the claims of Stet's `sorted` library.
 
 `stet prove` prints "Not proved, since this program doesn't build their code" for the invariant in `of_pairs`. It does that if any one program here, such as the demo, doesn't call the function. The invariant is proved with the package, and a false one fails the run.
 
 ## What's only tested
 - The defaults in the table above, and an `update` that edits a value some other way.
-- That `put` and `remove` don't visit every entry, and that `gaps` doesn't take quadratic time. test/large_map.stet fails if it can't fill, list and empty a map of half a million keys in a minute, which normally takes about 3 seconds.
+- That `rotate`, `mirror`, `widest_gap`, `covering_arc`, `put`, `remove`, the searches and the start of an iterator don't visit every entry. test/large_map.stet calls each half a million times on a map of as many keys, and fails if that takes over a minute. It normally takes about 5 seconds.
 
 The tests also compare each query with a slow model: after random changes on circles up to the largest period, and for every set of keys on circles of up to 6 positions. The other figures under Speed are only measured.

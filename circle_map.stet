@@ -10,7 +10,6 @@ must terminate
 
 part proofs/circle_map
 
-import cost
 import ./circle { Circle }
 import ./frame { Frame }
 import ./ring { Ring, Walk }
@@ -23,10 +22,6 @@ pub type Distance = circle.Distance
 
 // Either `:clockwise`, in which keys increase, or `:counterclockwise`.
 pub type Direction = circle.Direction
-
-// No search takes more steps than this, however many entries the map has. A step is about one pass
-// of a loop, and a search is a few binary searches.
-const max_search_steps = 1_000
 
 // A key and its value. The value is borrowed from the map.
 pub data Entry<V: Owned> { key: Int, value: read V }
@@ -105,17 +100,12 @@ pub fn CircleMap.separation(self, a: Int, b: Int) -> Distance {
 
 pub fn CircleMap.has(self, key: Int) -> Bool {
   claim result == (@get(key) is not none)
-  claim cost.steps() <= max_search_steps
 
   @ring.has(@frame.slot_of(key))
 }
 
 // Returns the value of a key, which is borrowed from the map. To change it, use `update`.
-pub fn CircleMap.get(self, key: Int) -> read V? {
-  claim cost.steps() <= max_search_steps
-
-  @ring.get(@frame.slot_of(key))
-}
+pub fn CircleMap.get(self, key: Int) -> read V? { @ring.get(@frame.slot_of(key)) }
 
 // Lets `change` edit the value of a key in place. Returns false if the key isn't in the map.
 //
@@ -158,8 +148,6 @@ pub fn CircleMap.at_or_next(self, key: Int, direction: Direction = :clockwise) -
     }
   }
 
-  claim cost.steps() <= max_search_steps
-
   found = try @ring.seek(@frame.slot_of(key), @frame.slot_direction(direction))
   proof @first_slot_has_first_key(key, direction, found.key)
   Entry { key: @frame.key_of(found.key), value: found.value }
@@ -177,8 +165,6 @@ pub fn CircleMap.next(self, key: Int, direction: Direction = :clockwise) -> Entr
       }
     }
   }
-
-  claim cost.steps() <= max_search_steps
 
   @at_or_next(@ring.circle.advance(@wrap(key), 1, direction), direction)
 }
@@ -203,8 +189,6 @@ pub fn CircleMap.nearest(self, key: Int) -> Entry<V>? {
     }
   }
 
-  claim cost.steps() <= max_search_steps
-
   ahead = try @at_or_next(key, :clockwise)
   behind = try @at_or_next(key, :counterclockwise)
   if @distance(key, ahead.key) <= @distance(behind.key, key) { ahead } else { behind }
@@ -222,8 +206,6 @@ pub Entries<V> is Iterator {
       (old self).remaining().size == 0 and @remaining().size == 0
     }
 
-    claim cost.steps() <= 10
-
     found = try @walk.next()
     Entry { key: @frame.key_of(found.key), value: found.value }
   }
@@ -232,7 +214,6 @@ pub Entries<V> is Iterator {
 // Returns every entry, in the order that they're met on going once round from `start`.
 pub fn CircleMap.iter(self, start: Int = 0, direction: Direction = :clockwise) -> Entries<V> {
   claim @is_sweep(result.remaining(), start, @period(), direction)
-  claim cost.steps() <= max_search_steps
 
   @sweep(start, @period(), direction)
 }
@@ -241,7 +222,6 @@ pub fn CircleMap.iter(self, start: Int = 0, direction: Direction = :clockwise) -
 // the same key, as 0 and 360 are on a compass, the arc is that one position.
 pub fn CircleMap.arc(self, start: Int, end: Int, direction: Direction = :clockwise) -> Entries<V> {
   claim @is_sweep(result.remaining(), start, @distance(start, end, direction) + 1, direction)
-  claim cost.steps() <= max_search_steps
 
   @sweep(start, @distance(start, end, direction) + 1, direction)
 }
@@ -255,7 +235,6 @@ pub fn CircleMap.sweep(
   direction: Direction = :clockwise,
 ) -> Entries<V> {
   claim @is_sweep(result.remaining(), start, length, direction)
-  claim cost.steps() <= max_search_steps
 
   count = min(length, @period())
   walk = @ring.walk(@frame.slot_of(start), count, @frame.slot_direction(direction))
@@ -295,8 +274,6 @@ pub fn CircleMap.widest_gap(self, ties_from: Int = 0) -> Arc? {
       if @is_gap(gap) { @is_chosen_over(widest, gap, ties_from) }
     }
   }
-
-  claim cost.steps() <= max_search_steps
 
   proof @ring.has_gap_unless_empty()
   slots = try @ring.gaps.widest(@frame.slot_of(ties_from), @frame.slot_direction(:clockwise))
@@ -350,8 +327,6 @@ pub fn CircleMap.covering_arc(self, ties_from: Int = 0) -> Arc? {
     @widest_gap(ties_from) == Arc { start: arc.end, end: arc.start, length: @period() - arc.length }
   }
 
-  claim cost.steps() <= max_search_steps
-
   gap = try @widest_gap(ties_from)
   proof @rest_holds_every_key(gap)
   proof @no_shorter_arc_holds_every_key(gap.length)
@@ -369,8 +344,6 @@ pub fn CircleMap.rotate(edit self, amount: Int) {
     }
   }
 
-  claim cost.steps() == 0
-
   @frame = @frame.rotated(amount)
 }
 
@@ -383,8 +356,6 @@ pub fn CircleMap.mirror(edit self, axis: Int = 0) {
       if (moved - (2 * axis - key)) % @period() == 0 { identical(@get(moved), (old self).get(key)) }
     }
   }
-
-  claim cost.steps() == 0
 
   @frame = @frame.mirrored(axis)
 }

@@ -1,8 +1,8 @@
-// Fills and empties a map of half a million keys, and asks for the widest gap after each change.
+// Fills a map of half a million keys, turns and searches it once for each key, and empties it.
 //
-// The work of `put` and `remove` has no claim, so this is what fails if keeping the widest gap at
-// hand comes to cost a visit to every entry. That would be some 10^11 visits, which take far longer
-// than the time limit, while the whole run otherwise takes a few seconds.
+// No claim limits a call's work, so this is what fails if one comes to visit every entry. That
+// would be some 10^11 visits, which take far longer than the time limit, while the whole run
+// otherwise takes a few seconds.
 
 import circle_map { Arc, CircleMap }
 
@@ -16,6 +16,20 @@ fn scattered_key(turn: Int) -> Int { turn * 104_729 % key_count * spacing }
 
 fn ensure(is_true: Bool, what: Str) {
   if not is_true { panic("expected that {what}") }
+}
+
+// Every gap ties in the full map, so each answer is `key` or one of its neighbors.
+fn search_around(map: CircleMap<Int>, key: Int) {
+  before = map.wrap(key - spacing)
+  after = map.wrap(key + spacing)
+  ensure(map.next(key)?.key == after, "the next key is found")
+  ensure(map.at_or_next(key - 1, :counterclockwise)?.key == before, "the previous key is found")
+  ensure(map.nearest(key + spacing / 2)?.key == after, "a tie for nearest goes clockwise")
+  ensure(map.arc(before, after).count() == 3, "an arc has its three keys")
+  ensure(map.sweep(key, spacing).count() == 1, "a sweep has its one key")
+  ensure(map.iter(key).first()?.key == key, "a lap begins at its start")
+  ensure(map.widest_gap(key)?.end == after, "the first of the widest gaps is chosen")
+  ensure(map.covering_arc(key)?.start == after, "the covering arc leaves out that gap")
 }
 
 fn main() {
@@ -32,12 +46,23 @@ fn main() {
   ensure(map.widest_gap() == Arc { start: 0, end: spacing, length: spacing }, "the gaps all tie")
   ensure(map.gaps().count(gap => gap.length == spacing) == key_count, "each key has a gap")
 
-  map.mirror()
-  map.rotate(1)
+  for turn in 0..key_count {
+    key = scattered_key(turn)
+    map.rotate(key)
+    map.mirror(key)
+    ensure(map.get(0) == turn and map.has(key), "each value moves with its key")
+    search_around(map, key)
+
+    // This puts every entry back.
+    map.rotate(-key)
+    map.mirror()
+    ensure(Clock.monotonic() < deadline, "the turns and searches end in time")
+  }
+
   for turn in 0..key_count {
     length = map.widest_gap()?.length else 0
     ensure(length >= widest, "a removal never narrows the widest gap")
-    ensure(map.remove(1 - scattered_key(turn)) == turn, "each value moved with its key")
+    ensure(map.remove(scattered_key(turn)) == turn, "each value is back at its key")
     ensure(Clock.monotonic() < deadline, "the removals end in time")
     widest = length
   }
