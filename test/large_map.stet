@@ -15,7 +15,9 @@ const time_limit = 60s
 fn scattered_key(turn: Int) -> Int { turn * 104_729 % key_count * spacing }
 
 fn ensure(is_true: Bool, what: Str) {
-  if not is_true { panic("expected that {what}") }
+  if is_true { return }
+  Log.line("expected that {what}")
+  panic("the check above failed")
 }
 
 // Every gap ties in the full map, so each answer is `key` or one of its neighbors.
