@@ -80,6 +80,7 @@ The one call of `panic` that `stet add` reports is a SortedMap's limit of 2^48 e
 
 ## What's only tested
 - The defaults in the table above, and an `update` that edits a value some other way.
-- That `rotate`, `mirror`, `widest_gap`, `covering_arc`, `put`, `remove`, the searches and the start of an iterator don't visit every entry. test/large_map.stet calls each half a million times on a map of as many keys, and fails if that takes over a minute. It normally takes about 5 seconds.
+- That `rotate`, `mirror`, `widest_gap`, `covering_arc`, `put`, `remove`, the searches and the start of an iterator don't visit every entry. test/large_map.stet calls each half a million times on a map of as many keys, and fails if that takes over a minute. It normally takes about 8 seconds.
+- That `of_pairs` doesn't panic or slow down on a long list. The same script gives it a million pairs, within that minute.
 
 The tests also compare each query with a slow model: after random changes on circles up to the largest period, and for every set of keys on circles of up to 6 positions. The other figures under Speed are only measured.

@@ -1,4 +1,5 @@
 // Fills a map of half a million keys, turns and searches it once for each key, and empties it.
+// Then it makes one as large from a list of pairs.
 //
 // No claim limits a call's work, so this is what fails if one comes to visit every entry. That
 // would be some 10^11 visits, which take far longer than the time limit, while the whole run
@@ -32,6 +33,16 @@ fn search_around(map: CircleMap<Int>, key: Int) {
   ensure(map.iter(key).first()?.key == key, "a lap begins at its start")
   ensure(map.widest_gap(key)?.end == after, "the first of the widest gaps is chosen")
   ensure(map.covering_arc(key)?.start == after, "the covering arc leaves out that gap")
+}
+
+// Each key is given twice, a period apart, so its second value is the one that's kept.
+fn make_from_pairs(count: Int) {
+  pairs = List.filled_by(2 * count, at => (scattered_key(at % count) - at / count * period, at))
+  map = CircleMap<Int>.of_pairs(period, pairs)
+  ensure(map.size() == count, "a key that's given twice has one entry")
+  for turn in 0..count {
+    ensure(map.get(scattered_key(turn)) == count + turn, "each key has its last value")
+  }
 }
 
 fn main() {
@@ -70,4 +81,10 @@ fn main() {
   }
 
   ensure(widest == period and map.is_empty(), "the last key's gap was a whole turn")
+
+  // The clock can't be read during a call, so the size doubles, and a slow one is noticed early.
+  for halvings in reverse 0..8 {
+    make_from_pairs(key_count >> halvings)
+    ensure(Clock.monotonic() < deadline, "the maps of pairs are made in time")
+  }
 }
