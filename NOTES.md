@@ -1,16 +1,19 @@
 # Notes
 
 ## Open questions about the spec
-- **Which of several equally wide gaps is the widest?** SPEC.md doesn't say, and on evenly spaced keys no answer can both depend on the keys alone and turn with the map. So `widest_gap` takes a position, 0 by default, and picks the first that starts at it or clockwise of it. That position is the query that has to be rotated with the map. `covering_arc` leaves out that same gap. So a caller who leaves the position out may see another gap after a rotation: with keys 0, 4 and 8 of 12, the widest starts at 0, and after `rotate(5)` it starts at 1 and not at 5. The alternative is a default that turns with the map, but then two maps with the same keys could give different answers.
-- **Does an arc include its ends?** Here it includes both, so an arc from a key to the same key is one position and not the whole circle. An arc can also be given by its number of positions, which may be none or all. So on a compass, `arc(-179, 179)` covers 359 positions but `arc(-180, 180)` covers one, and a caller who wants all within `r` of a key needs `sweep(key - r, 2 * r + 1)`. The alternative is for ends that are a period or more apart to mean the whole circle, but then keys that differ by whole periods wouldn't always be the same key.
+None.
 
 ## Rules that must always hold
-1. Keys that differ by whole periods are the same key, and changing one key leaves the others alone.
-2. The next entry in a direction skips no key, and the nearest entry is the closest one, with a tie going clockwise.
-3. An arc gives every entry on it exactly once, in order, and no other, even across zero.
-4. The gaps between neighbors in a nonempty map add up to exactly one period.
-5. The widest gap is empty, no gap is wider, and no arc that holds every key is shorter than the covering arc, whatever was put or removed before.
-6. Rotating or mirroring moves every entry and loses none, and rotating the map and a query together rotates the answer.
-7. No key, period or rotation is too large or too negative to give the right answer.
-8. Rotating and mirroring take constant time, and no search, put or removal visits every entry, so the widest gap is always at hand.
-9. No call hangs, and none with valid arguments panics on a map that fits in memory.
+1. Keys that differ by whole periods are the same key, and changing one entry leaves the others alone.
+2. An entry covers from 1 position to a whole period, clockwise from its key, and no position is ever covered by two entries.
+3. A booking succeeds exactly when its width is in that range and all of its positions are free. One that's refused changes nothing.
+4. Room that's offered can be booked, and no room is passed over.
+5. The next entry in a direction skips no other, and the nearest entry is the one with the closest covered position, with a tie going clockwise.
+6. An arc gives every entry that covers any of its positions exactly once, in the order first met, and no other, even across zero.
+7. In a nonempty map, the gaps from key to key add up to exactly one period, and so do the widths and the free positions.
+8. No gap has more free positions than the widest, and no arc that holds every covered position is shorter than the covering arc, whatever was booked, put or removed before.
+9. Rotating or mirroring moves every covered position, keeps every width and loses no entry, and rotating the map and a query together rotates the answer.
+10. While every width is 1, each call that the map had before entries had widths answers as it did then.
+11. No key, width, period or rotation is too large or too negative to give the right answer.
+12. Rotating and mirroring take constant time, and the widest gap is always at hand. No search, booking, put or removal visits every entry, except a search for room that succeeds. No cost grows with a width or the period.
+13. No call hangs, and none with valid arguments panics on a map that fits in memory. Any width is a valid argument.
