@@ -12,7 +12,8 @@ part proofs/circle_map
 
 import ./circle { Circle }
 import ./frame { Frame }
-import ./ring { Ring, Walk }
+import ./ring { Ring }
+import ./slots { Walk }
 
 // The number of positions around the circle, which is at least 1.
 pub type Period = circle.Period
@@ -29,7 +30,7 @@ pub data Entry<V: Owned> { key: Int, value: read V }
 // Part of the circle, which runs clockwise for `length` from the key `start` to the key `end`.
 pub data Arc { start: Int, end: Int, length: Distance }
 
-pub type CircleMap<V: Owned> { ring: Ring<V>, frame: Frame } where ring.circle == frame.circle
+pub type CircleMap<V: Owned> { ring: Ring<V>, frame: Frame } where ring.slots.circle == frame.circle
 
 // Returns an empty map. To check a period that comes from outside, use `Period.of(n)`.
 pub fn CircleMap.new(period: Period) -> CircleMap<V> {
@@ -53,10 +54,10 @@ pub fn CircleMap.of_pairs(period: Period, take pairs: List<(Int, V)>) -> CircleM
   map
 }
 
-pub fn CircleMap.period(self) -> Period { @ring.circle.period }
+pub fn CircleMap.period(self) -> Period { @frame.circle.period }
 
 // Returns the number of entries.
-pub fn CircleMap.size(self) -> Size { @ring.size() }
+pub fn CircleMap.size(self) -> Size { @ring.slots.size() }
 
 pub fn CircleMap.is_empty(self) -> Bool {
   claim result == every key: Int { not @has(key) }
@@ -69,7 +70,7 @@ pub fn CircleMap.is_empty(self) -> Bool {
 pub fn CircleMap.wrap(self, key: Int) -> Int {
   claim 0 <= result < @period() and (key - result) % @period() == 0
 
-  @ring.circle.wrap(key)
+  @frame.circle.wrap(key)
 }
 
 // Returns how far it is from `start` to `end` in one direction, which is 0 if they're the same key.
@@ -86,8 +87,8 @@ pub fn CircleMap.distance(
     (start - result - end) % @period() == 0
   }
 
-  proof @ring.circle.sums_are_same(start, @wrap(start), end, @wrap(end))
-  @ring.circle.distance(@wrap(start), @wrap(end), direction)
+  proof @frame.circle.sums_are_same(start, @wrap(start), end, @wrap(end))
+  @frame.circle.distance(@wrap(start), @wrap(end), direction)
 }
 
 // Returns how far apart two keys are, by the shorter way round.
@@ -101,11 +102,11 @@ pub fn CircleMap.separation(self, a: Int, b: Int) -> Distance {
 pub fn CircleMap.has(self, key: Int) -> Bool {
   claim result == (@get(key) is not none)
 
-  @ring.has(@frame.slot_of(key))
+  @ring.slots.has(@frame.slot_of(key))
 }
 
 // Returns the value of a key, which is borrowed from the map. To change it, use `update`.
-pub fn CircleMap.get(self, key: Int) -> read V? { @ring.get(@frame.slot_of(key)) }
+pub fn CircleMap.get(self, key: Int) -> read V? { @ring.slots.get(@frame.slot_of(key)) }
 
 // Lets `change` edit the value of a key in place. Returns false if the key isn't in the map.
 //
@@ -148,7 +149,7 @@ pub fn CircleMap.at_or_next(self, key: Int, direction: Direction = :clockwise) -
     }
   }
 
-  found = try @ring.seek(@frame.slot_of(key), @frame.slot_direction(direction))
+  found = try @ring.slots.seek(@frame.slot_of(key), @frame.slot_direction(direction))
   proof @first_slot_has_first_key(key, direction, found.key)
   Entry { key: @frame.key_of(found.key), value: found.value }
 }
@@ -166,7 +167,7 @@ pub fn CircleMap.next(self, key: Int, direction: Direction = :clockwise) -> Entr
     }
   }
 
-  @at_or_next(@ring.circle.advance(@wrap(key), 1, direction), direction)
+  @at_or_next(@frame.circle.advance(@wrap(key), 1, direction), direction)
 }
 
 // Returns the entry that's closest to `key`, or the one clockwise of it if two are equally close.
@@ -237,7 +238,7 @@ pub fn CircleMap.sweep(
   claim @is_sweep(result.remaining(), start, length, direction)
 
   count = min(length, @period())
-  walk = @ring.walk(@frame.slot_of(start), count, @frame.slot_direction(direction))
+  walk = @ring.slots.walk(@frame.slot_of(start), count, @frame.slot_direction(direction))
   entries = Entries { walk, frame: @frame }
   proof @sweep_is_kept(entries, start, length, direction)
   entries
@@ -256,7 +257,7 @@ pub fn CircleMap.gaps(self) -> List<Arc> {
   gaps = List.filled_by(keys.size, at => {
     start = keys[at]
     end = if at + 1 < keys.size { keys[at + 1] } else { keys[0] }
-    Arc { start, end, length: @ring.circle.gap_length(start, end) }
+    Arc { start, end, length: @frame.circle.gap_length(start, end) }
   })
 
   proof @keys_bound_the_gaps(keys, gaps)
@@ -279,7 +280,7 @@ pub fn CircleMap.widest_gap(self, ties_from: Int = 0) -> Arc? {
   slots = try @ring.gaps.widest(@frame.slot_of(ties_from), @frame.slot_direction(:clockwise))
   start = @frame.key_of(slots.0)
   end = @frame.key_of(slots.1)
-  widest = Arc { start, end, length: @ring.circle.gap_length(start, end) }
+  widest = Arc { start, end, length: @frame.circle.gap_length(start, end) }
   proof @ring.index_has_neighbors(slots.0, slots.1, @frame.slot_direction(:clockwise))
   proof @gap_is_indexed(widest)
   prove every gap: Arc {

@@ -5,12 +5,12 @@ part of circle_map
 proof fn CircleMap.has_key_unless_empty(self) {
   claim (@size() == 0) == every key: Int { not @has(key) }
 
-  prove if @ring.seek(0, :clockwise) is some(found) { @has(@frame.key_of(found.key)) }
+  prove if @ring.slots.seek(0, :clockwise) is some(found) { @has(@frame.key_of(found.key)) }
 }
 
 proof fn CircleMap.first_slot_has_first_key(self, key: Int, direction: Direction, slot: Int) {
-  require @ring.circle.has(slot)
-  require @ring.is_first_from(@frame.slot_of(key), @frame.slot_direction(direction), slot)
+  require @frame.circle.has(slot)
+  require @ring.slots.is_first_from(@frame.slot_of(key), @frame.slot_direction(direction), slot)
 
   claim every other: Int {
     if @has(other) {
@@ -28,7 +28,7 @@ proof fn CircleMap.gap_is_indexed(self, arc: Arc) {
   spec end = @frame.slot_of(arc.end)
   spec direction = @frame.slot_direction(:clockwise)
 
-  claim if @is_between_keys(arc) { @ring.circle.stride(start, end, direction) == arc.length }
+  claim if @is_between_keys(arc) { @frame.circle.stride(start, end, direction) == arc.length }
   claim if @is_between_keys(arc) { @is_gap(arc) == @ring.gaps.has_along(start, end, direction) }
 
   if not @is_between_keys(arc) { return }
@@ -36,7 +36,7 @@ proof fn CircleMap.gap_is_indexed(self, arc: Arc) {
   @ring.index_has_neighbors(start, end, direction)
   if @is_gap(arc) {
     prove every slot: Int {
-      if @ring.has(slot) { arc.length <= @ring.circle.stride(start, slot, direction) }
+      if @ring.slots.has(slot) { arc.length <= @frame.circle.stride(start, slot, direction) }
     } by {
       prove @has(@frame.key_of(slot))
       @frame.keeps_distance(arc.start, @frame.key_of(slot), :clockwise)
@@ -129,7 +129,7 @@ proof fn CircleMap.tied_arc_ends_at_a_gap(self, widest: Arc, ties_from: Int, end
     spec gap = Arc {
       start: last.key,
       end: first.key,
-      length: @ring.circle.gap_length(last.key, first.key),
+      length: @frame.circle.gap_length(last.key, first.key),
     }
 
     prove @is_gap(gap)
@@ -149,7 +149,7 @@ proof fn CircleMap.reaches_past_a_gap(self, start: Int, widest: Int) {
   claim any key: Int { @has(key) and @distance(start, key) >= @period() - widest }
 
   if @next(start, :counterclockwise) is some(last) and @at_or_next(start) is some(first) {
-    spec length = @ring.circle.gap_length(last.key, first.key)
+    spec length = @frame.circle.gap_length(last.key, first.key)
     prove @is_gap(Arc { start: last.key, end: first.key, length })
   }
 }
@@ -167,7 +167,7 @@ proof fn CircleMap.sweep_is_kept(
   spec origin = @frame.slot_of(start)
   spec way = @frame.slot_direction(direction)
 
-  require entries.frame == @frame, @ring.is_sweep(slots, origin, min(length, @period()), way)
+  require entries.frame == @frame, @ring.slots.is_sweep(slots, origin, min(length, @period()), way)
 
   claim @is_sweep(keyed, start, length, direction)
 
@@ -177,7 +177,7 @@ proof fn CircleMap.sweep_is_kept(
   }
 
   prove every i in 0..keyed.size {
-    @distance(start, keyed[i].key, direction) == @ring.circle.distance(origin, slots[i].key, way)
+    @distance(start, keyed[i].key, direction) == @frame.circle.distance(origin, slots[i].key, way)
   } by {
     @frame.keeps_distance(start, keyed[i].key, direction)
   }
@@ -213,7 +213,7 @@ proof fn CircleMap.keys_bound_the_gaps(self, keys: [Int], gaps: [Arc]) {
   require every at in 0..gaps.size {
     gaps[at].start == keys[at]
       and gaps[at].end == (if at + 1 < keys.size { keys[at + 1] } else { keys[0] })
-      and gaps[at].length == @ring.circle.stride(gaps[at].start, gaps[at].end, :clockwise)
+      and gaps[at].length == @frame.circle.stride(gaps[at].start, gaps[at].end, :clockwise)
   }
 
   claim gaps.sum(gap => gap.length) == if @is_empty() { 0 } else { @period() }

@@ -6,8 +6,8 @@ part of ring
 // `after`.
 spec fn is_inserted<V: Owned>(
   circle: Circle,
-  fewer: SortedMap<Int, V>,
-  more: SortedMap<Int, V>,
+  fewer: Slots<V>,
+  more: Slots<V>,
   before: Int,
   slot: Int,
   after: Int,
@@ -29,8 +29,8 @@ spec fn is_inserted<V: Owned>(
 // The only neighbors that change are those on either side of `slot`.
 proof fn neighbors_change_at_slot<V: Owned>(
   circle: Circle,
-  fewer: SortedMap<Int, V>,
-  more: SortedMap<Int, V>,
+  fewer: Slots<V>,
+  more: Slots<V>,
   before: Int,
   slot: Int,
   after: Int,
@@ -53,8 +53,8 @@ proof fn neighbors_change_at_slot<V: Owned>(
 proof fn split_keeps_index<V: Owned>(
   was: GapIndex,
   now: GapIndex,
-  fewer: SortedMap<Int, V>,
-  more: SortedMap<Int, V>,
+  fewer: Slots<V>,
+  more: Slots<V>,
   before: Int,
   slot: Int,
   after: Int,
@@ -84,8 +84,8 @@ proof fn split_keeps_index<V: Owned>(
 proof fn merge_keeps_index<V: Owned>(
   was: GapIndex,
   now: GapIndex,
-  more: SortedMap<Int, V>,
-  fewer: SortedMap<Int, V>,
+  more: Slots<V>,
+  fewer: Slots<V>,
   before: Int,
   slot: Int,
   after: Int,
@@ -113,22 +113,22 @@ proof fn merge_keeps_index<V: Owned>(
 // The index has the gap between two slots exactly when they're neighbors, going either way.
 pub proof fn Ring.index_has_neighbors(self, start: Int, end: Int, direction: Direction) {
   claim @gaps.has_along(start, end, direction)
-    == (@has(start) and @has(end) and every other: Int {
-      if @has(other) {
-        @circle.stride(start, end, direction) <= @circle.stride(start, other, direction)
+    == (@slots.has(start) and @slots.has(end) and every other: Int {
+      if @slots.has(other) {
+        @slots.circle.stride(start, end, direction) <= @slots.circle.stride(start, other, direction)
       }
     })
 
-  prove @gaps.has(start, end) == are_neighbors(@circle, @values, start, end)
-  prove @gaps.has(end, start) == are_neighbors(@circle, @values, end, start)
+  prove @gaps.has(start, end) == are_neighbors(@slots.circle, @slots, start, end)
+  prove @gaps.has(end, start) == are_neighbors(@slots.circle, @slots, end, start)
 }
 
 pub proof fn Ring.has_gap_unless_empty(self) {
-  claim @size() == 0 or any start: Int {
+  claim @slots.size() == 0 or any start: Int {
     any end: Int { @gaps.has(start, end) }
   }
 
-  if @seek(0, :clockwise) is some(entry) {
-    @index_has_neighbors(entry.key, @neighbor(entry.key, :clockwise), :clockwise)
+  if @slots.seek(0, :clockwise) is some(entry) {
+    @index_has_neighbors(entry.key, @slots.neighbor(entry.key, :clockwise), :clockwise)
   }
 }
