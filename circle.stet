@@ -48,6 +48,37 @@ pub fn Circle.advance(self, start: Int, distance: Int, direction: Direction) -> 
   if start < back { start - back + @period } else { start - back }
 }
 
+// The `width` positions that run clockwise from `start`, across zero if need be.
+pub data Stretch { start: Int, width: Int }
+
+pub fn Circle.has_stretch(self, stretch: Stretch) -> Bool {
+  @has(stretch.start) and 1 <= stretch.width <= @period
+}
+
+// Returns the last of a stretch's positions, on going through it in a direction.
+pub fn Circle.edge(self, stretch: Stretch, direction: Direction) -> Int {
+  require @has_stretch(stretch)
+
+  match direction {
+    :clockwise => @advance(stretch.start, stretch.width - 1, :clockwise)
+    :counterclockwise => stretch.start
+  }
+}
+
+// Returns how far it is from `position` to any part of a stretch, which is 0 if it's inside.
+pub fn Circle.distance_to(self, position: Int, stretch: Stretch, direction: Direction) -> Distance {
+  require @has(position), @has_stretch(stretch)
+
+  if @is_inside(position, stretch) { return 0 }
+  @distance(position, @edge(stretch, direction.opposite()), direction)
+}
+
+pub fn Circle.is_inside(self, position: Int, stretch: Stretch) -> Bool {
+  require @has(position), @has_stretch(stretch)
+
+  @distance(stretch.start, position, :clockwise) < stretch.width
+}
+
 // Whether `a` and `b` differ by whole periods. Its arithmetic is exact, so they can be any size.
 pub spec fn Circle.is_same(self, a: Int, b: Int) -> Bool { (a - b) % @period == 0 }
 

@@ -22,3 +22,12 @@ test "the largest period doesn't overflow" {
   expect circle.advance(last, last, :clockwise) == last - 1
   expect circle.distance(last, last - 1, :clockwise) == last
 }
+
+test "a stretch may cross zero" {
+  north = Stretch { start: 350, width: 20 }
+  expect compass.edge(north, :clockwise) == 9 and compass.edge(north, :counterclockwise) == 350
+  expect compass.is_inside(each(350, 0, 9), north) and not compass.is_inside(each(349, 10), north)
+  expect compass.distance_to(0, north, :clockwise) == 0
+  expect compass.distance_to(10, north, :clockwise) == 340
+  expect compass.distance_to(10, north, :counterclockwise) == 1
+}

@@ -1,7 +1,7 @@
 // Says which slot each key is stored in. Rotating or mirroring a map changes only this, which is
 // why neither has to touch an entry.
 
-import ./circle { Circle, Direction }
+import ./circle { Circle, Direction, Stretch }
 
 // Key 0 is in the slot `zero`, and the keys increase from there in the direction `ascending`.
 pub type Frame { pub readonly circle: Circle, zero: Int, ascending: Direction }
@@ -19,6 +19,19 @@ pub fn Frame.key_of(self, slot: Int) -> Int {
   claim @circle.has(result) and @slot_of(result) == slot
 
   @circle.distance(@zero, slot, @ascending)
+}
+
+// In a mirrored frame, a stretch of slots starts at the slot of its last key.
+pub fn Frame.slots_of(self, keys: Stretch) -> Stretch {
+  require @circle.has_stretch(keys)
+
+  Stretch { start: @slot_of(@circle.edge(keys, @ascending.opposite())), width: keys.width }
+}
+
+pub fn Frame.keys_of(self, slots: Stretch) -> Stretch {
+  require @circle.has_stretch(slots)
+
+  Stretch { start: @key_of(@circle.edge(slots, @ascending.opposite())), width: slots.width }
 }
 
 // Returns the way to go through the slots, in order to go through the keys in `direction`.
