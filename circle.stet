@@ -87,3 +87,19 @@ pub spec fn Circle.stride(self, start: Int, end: Int, direction: Direction) -> I
   difference = if direction == :clockwise { end - start } else { start - end }
   if difference <= 0 { difference + @period } else { difference }
 }
+
+pub spec fn Circle.covers(self, stretch: Stretch, position: Int) -> Bool {
+  stretch.start <= position < stretch.start + stretch.width
+    or position + @period < stretch.start + stretch.width
+}
+
+pub spec fn Circle.last(self, stretch: Stretch) -> Int {
+  last = stretch.start + stretch.width - 1
+  if last < @period { last } else { last - @period }
+}
+
+// How far it is from `position` to the first position of a stretch that's met.
+pub spec fn Circle.reach(self, position: Int, stretch: Stretch, direction: Direction) -> Int {
+  if @covers(stretch, position) { return 0 }
+  @stride(position, if direction == :clockwise { stretch.start } else { @last(stretch) }, direction)
+}

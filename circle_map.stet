@@ -1,7 +1,8 @@
 // An ordered map whose integer keys wrap around, as compass bearings and times of the week do.
 //
 // Any Int is a key, and keys that differ by whole periods are the same key. A key that the map
-// returns is always from 0 to period - 1.
+// returns is always from 0 to period - 1. An entry covers one or more positions, clockwise from its
+// key, and no position is covered by two entries.
 
 pub module
 
@@ -13,7 +14,7 @@ part proofs/circle_map
 import ./circle { Circle }
 import ./frame { Frame }
 import ./ring { Ring }
-import ./slots { Walk }
+import ./slots { Stored, Walk, stretch_of }
 
 // The number of positions around the circle, which is at least 1.
 pub type Period = circle.Period
@@ -24,8 +25,23 @@ pub type Distance = circle.Distance
 // Either `:clockwise`, in which keys increase, or `:counterclockwise`.
 pub type Direction = circle.Direction
 
-// A key and its value. The value is borrowed from the map.
-pub data Entry<V: Owned> { key: Int, value: read V }
+// The `width` positions clockwise from `start`. The claims use it to say what an entry covers.
+pub type Stretch = circle.Stretch
+
+// A value that covers `width` positions, clockwise from `key`. The value is borrowed from the map.
+pub data Entry<V: Owned> { key: Int, width: Int, value: read V }
+
+fn entry_of<V: Owned>(frame: Frame, found: Stored<V>) -> Entry<V> {
+  require frame.circle.has_stretch(stretch_of(found))
+
+  keys = frame.keys_of(stretch_of(found))
+  Entry { key: keys.start, width: keys.width, value: found.value.value }
+}
+
+fn Entry.stretch(self) -> Stretch { Stretch { start: @key, width: @width } }
+
+// Why a booking was refused. A clash has the key of the entry that's in the way.
+pub type BookingError = bad_width | clash(Int)
 
 // Part of the circle, which runs clockwise for `length` from the key `start` to the key `end`.
 pub data Arc { start: Int, end: Int, length: Distance }
@@ -40,7 +56,8 @@ pub fn CircleMap.new(period: Period) -> CircleMap<V> {
   CircleMap { ring: Ring.new(Circle { period }), frame: Frame.new(Circle { period }) }
 }
 
-// Returns a map of these keys and values. If a key comes up twice, its later value is kept.
+// Returns a map of these keys and values, each of width 1. If a key comes up twice, its later value
+// is kept.
 pub fn CircleMap.of_pairs(period: Period, take pairs: List<(Int, V)>) -> CircleMap<V> {
   claim result.period() == period and result.is_map_of(old pairs)
 
@@ -99,59 +116,89 @@ pub fn CircleMap.separation(self, a: Int, b: Int) -> Distance {
   min(@distance(a, b, :clockwise), @distance(a, b, :counterclockwise))
 }
 
+// Returns whether an entry covers `key`.
 pub fn CircleMap.has(self, key: Int) -> Bool {
-  claim result == (@get(key) is not none)
+  claim result == (@get(key) is not none) and result == (@stretch_at(key) is not none)
 
-  @ring.slots.has(@frame.slot_of(key))
+  @ring.slots.find(@frame.slot_of(key)) is not none
 }
 
-// Returns the value of a key, which is borrowed from the map. To change it, use `update`.
+// Returns the value that covers `key`, which is borrowed from the map. To change it, use `update`.
 pub fn CircleMap.get(self, key: Int) -> read V? { @ring.slots.get(@frame.slot_of(key)) }
 
-// Lets `change` edit the value of a key in place. Returns false if the key isn't in the map.
+// Lets `change` edit the value that covers `key` in place. Returns false if there's none.
 //
 // `get` doesn't lend the value for editing, since a caller that wrote to it would have to prove
 // all of the map's own claims again before any of theirs.
 pub fn CircleMap.update(edit self, key: Int, change: fn(edit V)) -> Bool {
   claim result == (old self).has(key) and @has(key) == result and @size() == (old self).size()
+  claim @stretch_at(key) == (old self).stretch_at(key)
   claim @differs_only_at(old self, key)
 
   @ring.update(@frame.slot_of(key), change)
 }
 
-// Sets the value of a key. Returns the value that it replaces, or none if the key is new.
+// Replaces the value of the entry that covers `key`, which keeps its key and its width, and returns
+// the old value. If there's no such entry, it adds one of width 1 and returns none.
 pub fn CircleMap.put(edit self, key: Int, take value: V) -> V? {
   claim identical(result, (old self).get(key)) and identical(@get(key), some(old value))
+  claim @stretch_at(key) == (old self).stretch_for(key)
   claim @size() == (old self).size() + if result is none { 1 } else { 0 }
   claim @differs_only_at(old self, key)
 
   @ring.put(@frame.slot_of(key), value)
 }
 
-// Removes a key and returns its value, or returns none if the key isn't in the map.
+// Adds an entry that covers `width` positions, clockwise from `key`. It fails with `:bad_width`
+// unless the width is from 1 to the period. If any of the positions is covered, it fails with a
+// `:clash` that has the key of the entry that covers the first of them. A failure changes nothing.
+pub fn CircleMap.book(edit self, key: Int, width: Int, take value: V) fails BookingError {
+  spec booked = Stretch { start: (old self).wrap(key), width }
+
+  claim succeeds == (old self).has_room(key, width)
+  claim (fails :bad_width) == not (1 <= width <= @period())
+  claim if fails :clash(named) { (old self).is_first_key_from(key, named) }
+  claim if fails { identical(self, old self) }
+  claim if succeeds {
+    @stretch_at(key) == booked and identical(@get(key), some(old value))
+  }
+
+  claim if succeeds {
+    @size() == (old self).size() + 1 and @differs_only_in(old self, booked)
+  }
+
+  if not (1 <= width <= @period()) { fail :bad_width }
+  if @first_clash(key, width) is some(taken) { fail :clash(taken.start) }
+  @ring.insert(@frame.slots_of(Stretch { start: @wrap(key), width }), value)
+}
+
+// Returns the stretch of the first entry that covers any of the `width` positions from `key`.
+fn CircleMap.first_clash(self, key: Int, width: Int) -> Stretch? {
+  first = (try @at_or_next(key)).stretch()
+  if @frame.circle.distance_to(@wrap(key), first, :clockwise) < width { first } else { none }
+}
+
+// Removes the whole entry that covers `key` and returns its value, or returns none if there's none.
 pub fn CircleMap.remove(edit self, key: Int) -> V? {
   claim identical(result, (old self).get(key)) and not @has(key)
+  claim every other: Int {
+    if @covers((old self).stretch_for(key), other) { not @has(other) }
+  }
+
   claim @size() == (old self).size() - if result is none { 0 } else { 1 }
   claim @differs_only_at(old self, key)
 
   @ring.remove(@frame.slot_of(key))
 }
 
-// Returns the entry at `key`, or else the next one in a direction. It's none if the map is empty.
+// Returns the entry that covers `key`, or else the first that's met in a direction. It's none if
+// the map is empty.
 pub fn CircleMap.at_or_next(self, key: Int, direction: Direction = :clockwise) -> Entry<V>? {
   claim (result is none) == @is_empty()
   claim if result is some(entry) { @holds(entry) }
-  claim if result is some(entry) {
-    every other: Int {
-      if @has(other) {
-        @distance(key, entry.key, direction) <= @distance(key, other, direction)
-      }
-    }
-  }
+  claim if result is some(entry) { @is_first_from(key, entry.stretch(), direction) }
 
-  found = try @ring.slots.seek(@frame.slot_of(key), @frame.slot_direction(direction))
-  proof @first_slot_has_first_key(key, direction, found.key)
-  Entry { key: @frame.key_of(found.key), value: found.value }
+  entry_of(@frame, try @ring.slots.seek(@frame.slot_of(key), @frame.slot_direction(direction)))
 }
 
 // Returns the first entry past `key` in a direction. It's none if the map is empty. An entry at
@@ -197,7 +244,7 @@ pub fn CircleMap.nearest(self, key: Int) -> Entry<V>? {
 
 // An iterator over some of a map's entries. The map can't be changed while it's in use.
 pub type Entries<V: Owned> { walk: Walk<V>, frame: Frame }
-  claim every found in @walk.remaining() { @frame.circle.has(found.key) }
+  claim every found in @walk.remaining() { @frame.circle.has_stretch(stretch_of(found)) }
 
 pub Entries<V> is Iterator {
   fn next(edit self) -> Entry<V>? {
@@ -207,8 +254,7 @@ pub Entries<V> is Iterator {
       (old self).remaining().size == 0 and @remaining().size == 0
     }
 
-    found = try @walk.next()
-    Entry { key: @frame.key_of(found.key), value: found.value }
+    entry_of(@frame, try @walk.next())
   }
 }
 
@@ -345,11 +391,22 @@ pub fn CircleMap.rotate(edit self, amount: Int) {
     }
   }
 
+  claim every key: Int {
+    every moved: Int {
+      if (moved - (key + amount)) % @period() == 0 and (old self).stretch_at(key) is some(was) {
+        @stretch_at(moved) is some(now)
+          and now.width == was.width
+          and (now.start - (was.start + amount)) % @period() == 0
+      }
+    }
+  }
+
   @frame = @frame.rotated(amount)
 }
 
-// Moves the entry at `axis + n` to `axis - n`, for every n. It takes constant time. For an axis
-// that's halfway between `a` and `a + 1`, call `mirror(a)` and then `rotate(1)`.
+// Moves each covered position from `axis + n` to `axis - n`, so an entry's new key is the image of
+// its last position. It takes constant time. For an axis that's halfway between `a` and `a + 1`,
+// call `mirror(a)` and then `rotate(1)`.
 pub fn CircleMap.mirror(edit self, axis: Int = 0) {
   claim @period() == (old self).period() and @size() == (old self).size()
   claim every key: Int {
@@ -358,22 +415,90 @@ pub fn CircleMap.mirror(edit self, axis: Int = 0) {
     }
   }
 
+  claim every key: Int {
+    every moved: Int {
+      if (moved - (2 * axis - key)) % @period() == 0 and (old self).stretch_at(key) is some(was) {
+        @stretch_at(moved) is some(now)
+          and now.width == was.width
+          and (now.start - (2 * axis - @frame.circle.last(was))) % @period() == 0
+      }
+    }
+  }
+
   @frame = @frame.mirrored(axis)
 }
 
 // The claims above are written in terms of these definitions.
 
-pub spec fn CircleMap.differs_only_at(self, before: CircleMap<V>, key: Int) -> Bool {
-  @period() == before.period() and every other: Int {
-    @wrap(other) == @wrap(key) or identical(@get(other), before.get(other))
+// The positions of the entry that covers `key`.
+pub spec fn CircleMap.stretch_at(self, key: Int) -> Stretch? {
+  opaque
+
+  @frame.keys_of(try @ring.slots.stretch_at(@frame.slot_of(key)))
+}
+
+// The positions that a change at `key` acts on.
+pub spec fn CircleMap.stretch_for(self, key: Int) -> Stretch {
+  @stretch_at(key) else Stretch { start: @wrap(key), width: 1 }
+}
+
+pub spec fn CircleMap.covers(self, stretch: Stretch, key: Int) -> Bool {
+  @frame.circle.covers(stretch, @wrap(key))
+}
+
+// How far it is from `key` to the first position of a stretch that's met, or 0 from inside it.
+pub spec fn CircleMap.reach(self, key: Int, stretch: Stretch, direction: Direction) -> Int {
+  @frame.circle.reach(@wrap(key), stretch, direction)
+}
+
+// Whether no covered position is met before `stretch`, on going round from `key`.
+pub spec fn CircleMap.is_first_from(
+  self,
+  key: Int,
+  stretch: Stretch,
+  direction: Direction,
+) -> Bool {
+  every other: Int {
+    if @has(other) {
+      @reach(key, stretch, direction) <= @distance(key, other, direction)
+    }
   }
 }
 
-// Whether the map has just the keys of these pairs, each with the last value that it's given.
+// Whether `named` is the key of the first entry that's met, on going clockwise from `key`.
+pub spec fn CircleMap.is_first_key_from(self, key: Int, named: Int) -> Bool {
+  @stretch_at(named) is some(stretch)
+    and stretch.start == named
+    and @is_first_from(key, stretch, :clockwise)
+}
+
+pub spec fn CircleMap.has_room(self, key: Int, width: Int) -> Bool {
+  1 <= width <= @period() and every other: Int {
+    if @has(other) { @distance(key, other) >= width }
+  }
+}
+
+pub spec fn CircleMap.differs_only_at(self, before: CircleMap<V>, key: Int) -> Bool {
+  @differs_only_in(before, before.stretch_for(key))
+}
+
+pub spec fn CircleMap.differs_only_in(self, before: CircleMap<V>, stretch: Stretch) -> Bool {
+  @period() == before.period() and every other: Int {
+    @covers(stretch, other)
+      or (identical(@get(other), before.get(other))
+        and @stretch_at(other) == before.stretch_at(other))
+  }
+}
+
+// Whether the map has just the keys of these pairs, each with the last value that it's given and
+// a width of 1.
 pub spec fn CircleMap.is_map_of(self, pairs: [(Int, V)]) -> Bool {
   (every key: Int {
     @has(key) == any pair in pairs { @wrap(pair.0) == @wrap(key) }
   })
+    and (every key: Int {
+      if @stretch_at(key) is some(stretch) { stretch.width == 1 }
+    })
     and every at in 0..pairs.size {
       identical(@get(pairs[at].0), some(pairs[at].1))
         or any later in at + 1..pairs.size { @wrap(pairs[later].0) == @wrap(pairs[at].0) }
@@ -381,12 +506,14 @@ pub spec fn CircleMap.is_map_of(self, pairs: [(Int, V)]) -> Bool {
 }
 
 pub spec fn CircleMap.holds(self, entry: Entry<V>) -> Bool {
-  0 <= entry.key < @period() and @get(entry.key) is some(value) and identical(value, entry.value)
+  @stretch_at(entry.key) == entry.stretch()
+    and @get(entry.key) is some(value)
+    and identical(value, entry.value)
 }
 
 // The entries that an iterator has yet to give, in order.
 pub spec fn Entries.remaining(self) -> [Entry<V>] {
-  @walk.remaining().map(found => Entry { key: @frame.key_of(found.key), value: found.value })
+  @walk.remaining().map(found => entry_of(@frame, found))
 }
 
 // Whether these are just the entries that are less than `length` from `start`, nearest first.

@@ -1,10 +1,13 @@
 // Values in numbered slots around a circle, with an index of the gaps between them.
+//
+// Here a gap runs from the last slot of one entry to the first slot of the next. So the longest has
+// the most free slots, and a gap has the same two ends whichever way the slots are read.
 
 part proofs/ring
 
-import ./circle { Circle, Direction }
+import ./circle { Circle, Direction, Stretch }
 import ./gap_index { GapIndex }
-import ./slots { Slots }
+import ./slots { Slots, stretch_of }
 
 pub type Ring<V: Owned> { pub readonly slots: Slots<V>, pub readonly gaps: GapIndex }
   claim @gaps.circle == @slots.circle
@@ -15,38 +18,48 @@ pub fn Ring.new(circle: Circle) -> Ring<V> {
   Ring { slots: Slots.new(circle), gaps: GapIndex.new(circle) }
 }
 
-pub fn Ring.update(edit self, slot: Int, change: fn(edit V)) -> Bool { @slots.update(slot, change) }
+pub fn Ring.update(edit self, slot: Int, change: fn(edit V)) -> Bool {
+  require @slots.circle.has(slot)
+
+  @slots.update(slot, change)
+}
 
 pub fn Ring.put(edit self, slot: Int, take value: V) -> V? {
   require @slots.circle.has(slot)
 
-  if @slots.has(slot) { return @slots.put(slot, value) }
+  if @slots.find(slot).map(entry => stretch_of(entry)) is some(stretch) {
+    return @slots.put(stretch, value)
+  }
 
-  // The new entry splits a gap in two, unless it's the first.
-  before = @slots.neighbor(slot, :counterclockwise)
-  after = @slots.neighbor(slot, :clockwise)
-  proof @index_has_neighbors(before, after, :clockwise)
-  @gaps.remove(before, after)
-  @gaps.add(before, slot)
-  @gaps.add(slot, after)
-  _ = @slots.put(slot, value)
-  proof split_keeps_index(old @gaps, @gaps, old @slots, @slots, before, slot, after)
+  @insert(Stretch { start: slot, width: 1 }, value)
   none
 }
 
-pub fn Ring.remove(edit self, slot: Int) -> V? {
-  if not @slots.has(slot) { return none }
+pub fn Ring.insert(edit self, stretch: Stretch, take value: V) {
+  require @slots.circle.has_stretch(stretch)
+  proved require @slots.is_free(stretch)
 
-  // The gaps on either side become one, unless this is the last entry.
-  before = @slots.neighbor(slot, :counterclockwise)
-  after = @slots.neighbor(slot, :clockwise)
-  proof @index_has_neighbors(before, slot, :clockwise)
-  proof @index_has_neighbors(slot, after, :clockwise)
-  @gaps.remove(before, slot)
-  @gaps.remove(slot, after)
-  if before != slot { @gaps.add(before, after) }
-  removed = @slots.remove(slot)
-  proof merge_keeps_index(old @gaps, @gaps, old @slots, @slots, before, slot, after)
+  // The new entry splits a gap in two, unless it's the first.
+  before = @slots.neighbor(stretch, :counterclockwise)
+  after = @slots.neighbor(stretch, :clockwise)
+  @gaps.remove(before, after)
+  @gaps.add(before, stretch.start)
+  @gaps.add(@slots.circle.edge(stretch, :clockwise), after)
+  _ = @slots.put(stretch, value)
+}
+
+pub fn Ring.remove(edit self, slot: Int) -> V? {
+  require @slots.circle.has(slot)
+
+  stretch = stretch_of(try @slots.find(slot))
+  removed = @slots.remove(stretch)
+
+  // The gaps on either side become one, unless that was the last entry.
+  before = @slots.neighbor(stretch, :counterclockwise)
+  after = @slots.neighbor(stretch, :clockwise)
+  @gaps.remove(before, stretch.start)
+  @gaps.remove(@slots.circle.edge(stretch, :clockwise), after)
+  if @slots.size() > 0 { @gaps.add(before, after) }
   removed
 }
 
@@ -56,16 +69,7 @@ spec fn is_index_of<V: Owned>(gaps: GapIndex, slots: Slots<V>) -> Bool {
 
   every start: Int {
     every end: Int {
-      gaps.has(start, end) == are_neighbors(gaps.circle, slots, start, end)
-    }
-  }
-}
-
-// Whether `start` is in use, and `end` is the next slot clockwise that is.
-spec fn are_neighbors<V: Owned>(circle: Circle, slots: Slots<V>, start: Int, end: Int) -> Bool {
-  slots.has(start) and slots.has(end) and every other: Int {
-    if slots.has(other) {
-      circle.stride(start, end, :clockwise) <= circle.stride(start, other, :clockwise)
+      gaps.has(start, end) == slots.are_neighbors(start, end, :clockwise)
     }
   }
 }

@@ -1,73 +1,108 @@
-// Values in numbered slots around a circle.
+// Values that each cover a stretch of numbered slots around a circle, and never overlap.
 
 import sorted { Entry, Iter, SortedMap }
-import ./circle { Circle, Direction }
+import ./circle { Circle, Direction, Stretch }
 
-pub type Slots<V: Owned> { pub readonly circle: Circle, values: SortedMap<Int, V> }
-  claim @values.is_valid()
-  claim every slot: Int {
-    if @values.has(slot) { @circle.has(slot) }
+pub data Booking<V: Owned> { width: Int, value: V }
+
+// A booking is stored under the slot that its stretch starts at.
+pub type Stored<V: Owned> = Entry<Int, Booking<V>>
+
+pub fn stretch_of<V: Owned>(entry: Stored<V>) -> Stretch {
+  Stretch { start: entry.key, width: entry.value.width }
+}
+
+pub type Slots<V: Owned> { pub readonly circle: Circle, bookings: SortedMap<Int, Booking<V>> }
+  claim @bookings.is_valid()
+  claim every stretch: Stretch {
+    if @has_stretch(stretch) { @circle.has_stretch(stretch) }
   }
+  claim @has_no_overlap()
 
-pub fn Slots.new(circle: Circle) -> Slots<V> { Slots { circle, values: SortedMap.new() } }
+pub fn Slots.new(circle: Circle) -> Slots<V> { Slots { circle, bookings: SortedMap.new() } }
 
-pub fn Slots.size(self) -> Size { @values.size }
+pub fn Slots.size(self) -> Size { @bookings.size }
 
-pub fn Slots.has(self, slot: Int) -> Bool { @values.has(slot) }
+// Returns the entry that covers a slot.
+pub fn Slots.find(self, slot: Int) -> read Stored<V>? {
+  require @circle.has(slot)
 
-pub fn Slots.get(self, slot: Int) -> read V? { @values.get(slot) }
+  entry = try @next_start(slot, :counterclockwise)
+  if @circle.is_inside(slot, stretch_of(entry)) { entry } else { none }
+}
+
+pub fn Slots.get(self, slot: Int) -> read V? {
+  require @circle.has(slot)
+
+  (try @find(slot)).value.value
+}
 
 pub fn Slots.update(edit self, slot: Int, change: fn(edit V)) -> Bool {
-  edit value = @values.get(slot) else return false
-  change(edit value)
+  require @circle.has(slot)
+
+  start = @find(slot)?.key else return false
+  edit booking = @bookings.get(start) else return false
+  change(edit booking.value)
   true
 }
 
-pub fn Slots.put(edit self, slot: Int, take value: V) -> V? {
-  require @circle.has(slot)
+// Stores a value in a stretch that's free, or in place of the one that has just that stretch.
+pub fn Slots.put(edit self, stretch: Stretch, take value: V) -> V? {
+  proved require @has_stretch(stretch) or @is_free(stretch)
 
-  @values.put(slot, value)
+  replaced = try @bookings.put(stretch.start, Booking { width: stretch.width, value })
+  take replaced.value
 }
 
-pub fn Slots.remove(edit self, slot: Int) -> V? { @values.remove(slot) }
+pub fn Slots.remove(edit self, stretch: Stretch) -> V? {
+  proved require @has_stretch(stretch)
 
-// Returns the first slot past `slot` that's in use, or `slot` itself if no other is.
-pub fn Slots.neighbor(self, slot: Int, direction: Direction) -> Int {
+  removed = try @bookings.remove(stretch.start)
+  take removed.value
+}
+
+// Returns the first covered slot past a free stretch. If there's none, it's the slot at which a
+// whole turn comes back to that stretch.
+pub fn Slots.neighbor(self, free: Stretch, direction: Direction) -> Int {
+  require @circle.has_stretch(free)
+
+  met = @next_start(free.start, direction).map(entry => stretch_of(entry)) else free
+  @circle.edge(met, direction.opposite())
+}
+
+// Returns the first entry that's met on going round from `slot`, which may be one that covers it.
+pub fn Slots.seek(self, slot: Int, direction: Direction) -> read Stored<V>? {
   require @circle.has(slot)
 
-  claim @has(result) or (result == slot and @size() == 0)
-  claim every other: Int {
-    if @has(other) {
-      @circle.stride(slot, result, direction) <= @circle.stride(slot, other, direction)
-    }
+  match direction {
+    :clockwise => @find(slot) else @next_start(slot, direction)
+    :counterclockwise => @next_start(slot, direction)
   }
-
-  @seek(@circle.advance(slot, 1, direction), direction)?.key else slot
 }
 
-// Returns the first entry that's met on going round from `slot`, which may be the one at `slot`.
-pub fn Slots.seek(self, slot: Int, direction: Direction) -> read Entry<Int, V>? {
+// Returns the entry that starts at `slot`, or else the one whose start is met first.
+fn Slots.next_start(self, slot: Int, direction: Direction) -> read Stored<V>? {
   require @circle.has(slot)
 
   claim (result is none) == (@size() == 0)
   claim if result is some(entry) { @holds(entry) and @is_first_from(slot, direction, entry.key) }
 
   match direction {
-    :clockwise => @values.iter().at_least(slot).first() else @values.first()
-    :counterclockwise => @values.iter().at_most(slot).descending().first() else @values.last()
+    :clockwise => @bookings.iter().at_least(slot).first() else @bookings.first()
+    :counterclockwise => @bookings.iter().at_most(slot).descending().first() else @bookings.last()
   }
 }
 
 // The entries along an arc, in two runs: those before it crosses zero, and those after.
-pub type Walk<V: Owned> { before_zero: Iter<Int, V>, after_zero: Iter<Int, V> }
+pub type Walk<V: Owned> { before_zero: Iter<Int, Booking<V>>, after_zero: Iter<Int, Booking<V>> }
   claim @before_zero.is_valid() and @after_zero.is_valid()
 
-pub spec fn Walk.remaining(self) -> [Entry<Int, V>] {
+pub spec fn Walk.remaining(self) -> [Stored<V>] {
   @before_zero.remaining() + @after_zero.remaining()
 }
 
 pub Walk<V> is Iterator {
-  fn next(edit self) -> read Entry<Int, V>? {
+  fn next(edit self) -> read Stored<V>? {
     claim if result is some(entry) {
       identical((old self).remaining(), [entry] + @remaining())
     } else {
@@ -103,23 +138,75 @@ pub fn Slots.walk(self, start: Int, count: Int, direction: Direction) -> Walk<V>
 }
 
 // Returns the entries in the slots `low..high`, in the order that `direction` meets them.
-fn Slots.run(self, low: Int, high: Int, direction: Direction) -> Iter<Int, V> {
+fn Slots.run(self, low: Int, high: Int, direction: Direction) -> Iter<Int, Booking<V>> {
   claim result.is_valid() and @is_run(result.remaining(), low, high, direction)
 
-  ascending = @values.iter().at_least(low).less_than(high)
+  ascending = @bookings.iter().at_least(low).less_than(high)
   proof ascending.is_ascending_when_valid()
   prove @is_run(ascending.entries(), low, high, :clockwise)
   if direction == :clockwise { ascending } else { ascending.descending() }
 }
 
-pub spec fn Slots.holds(self, entry: Entry<Int, V>) -> Bool {
-  @has(entry.key) and @get(entry.key) is some(value) and identical(value, entry.value)
+pub spec fn Slots.holds(self, entry: Stored<V>) -> Bool {
+  @bookings.has(entry.key)
+    and @bookings.get(entry.key) is some(booking)
+    and identical(booking, entry.value)
 }
 
-// Whether no slot that's in use comes before `found`, on going round from `start`.
+// Whether some entry covers just this stretch.
+pub spec fn Slots.has_stretch(self, stretch: Stretch) -> Bool {
+  @bookings.get(stretch.start) is some(booking) and booking.width == stretch.width
+}
+
+// The stretch of the entry that covers a slot.
+pub spec fn Slots.stretch_at(self, slot: Int) -> Stretch? {
+  opaque
+
+  @bookings.entries()
+    .map(entry => stretch_of(entry))
+    .first_where(stretch => @circle.covers(stretch, slot))
+}
+
+pub spec fn Slots.is_free(self, stretch: Stretch) -> Bool {
+  @circle.has_stretch(stretch) and every slot in 0..@circle.period {
+    if @circle.covers(stretch, slot) { @stretch_at(slot) is none }
+  }
+}
+
+// Whether an entry ends at `start`, on going in a direction, and `end` is the next covered slot.
+pub spec fn Slots.are_neighbors(self, start: Int, end: Int, direction: Direction) -> Bool {
+  @is_edge(start, direction)
+    and @is_edge(end, direction.opposite())
+    and every other in 0..@circle.period {
+      if @stretch_at(other) is not none {
+        @circle.stride(start, end, direction) <= @circle.stride(start, other, direction)
+      }
+    }
+}
+
+pub spec fn Slots.is_edge(self, slot: Int, direction: Direction) -> Bool {
+  @circle.has(slot)
+    and @stretch_at(slot) is some(stretch)
+    and slot == if direction == :clockwise { @circle.last(stretch) } else { stretch.start }
+}
+
+// Whether each entry ends before any other starts.
+spec fn Slots.has_no_overlap(self) -> Bool {
+  opaque
+
+  every a: Stretch {
+    every b: Stretch {
+      if @has_stretch(a) and @has_stretch(b) {
+        a.width <= @circle.stride(a.start, b.start, :clockwise)
+      }
+    }
+  }
+}
+
+// Whether no entry starts before `found`, on going round from `start`.
 pub spec fn Slots.is_first_from(self, start: Int, direction: Direction, found: Int) -> Bool {
   every other: Int {
-    if @has(other) {
+    if @bookings.has(other) {
       @circle.distance(start, found, direction) <= @circle.distance(start, other, direction)
     }
   }
@@ -127,14 +214,14 @@ pub spec fn Slots.is_first_from(self, start: Int, direction: Direction, found: I
 
 spec fn Slots.is_run(
   self,
-  entries: [Entry<Int, V>],
+  entries: [Stored<V>],
   low: Int,
   high: Int,
   direction: Direction,
 ) -> Bool {
   (every entry in entries { @holds(entry) and low <= entry.key < high })
     and (every slot: Int {
-      if @has(slot) and low <= slot < high {
+      if @bookings.has(slot) and low <= slot < high {
         any entry in entries { entry.key == slot }
       }
     })
@@ -152,7 +239,7 @@ spec fn Slots.is_run(
 // Whether these are just the entries that are less than `count` from `start`, nearest first.
 pub spec fn Slots.is_sweep(
   self,
-  entries: [Entry<Int, V>],
+  entries: [Stored<V>],
   start: Int,
   count: Int,
   direction: Direction,
@@ -161,7 +248,7 @@ pub spec fn Slots.is_sweep(
     @holds(entry) and @circle.distance(start, entry.key, direction) < count
   })
     and (every slot: Int {
-      if @has(slot) and @circle.distance(start, slot, direction) < count {
+      if @bookings.has(slot) and @circle.distance(start, slot, direction) < count {
         any entry in entries { entry.key == slot }
       }
     })

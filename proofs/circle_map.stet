@@ -8,20 +8,6 @@ proof fn CircleMap.has_key_unless_empty(self) {
   prove if @ring.slots.seek(0, :clockwise) is some(found) { @has(@frame.key_of(found.key)) }
 }
 
-proof fn CircleMap.first_slot_has_first_key(self, key: Int, direction: Direction, slot: Int) {
-  require @frame.circle.has(slot)
-  require @ring.slots.is_first_from(@frame.slot_of(key), @frame.slot_direction(direction), slot)
-
-  claim every other: Int {
-    if @has(other) {
-      @distance(key, @frame.key_of(slot), direction) <= @distance(key, other, direction)
-    }
-  } by {
-    @frame.keeps_distance(key, @frame.key_of(slot), direction)
-    @frame.keeps_distance(key, other, direction)
-  }
-}
-
 // A gap between keys is a gap between their slots, and is as long.
 proof fn CircleMap.gap_is_indexed(self, arc: Arc) {
   spec start = @frame.slot_of(arc.start)
@@ -36,7 +22,9 @@ proof fn CircleMap.gap_is_indexed(self, arc: Arc) {
   @ring.index_has_neighbors(start, end, direction)
   if @is_gap(arc) {
     prove every slot: Int {
-      if @ring.slots.has(slot) { arc.length <= @frame.circle.stride(start, slot, direction) }
+      if @ring.slots.stretch_at(slot) is not none {
+        arc.length <= @frame.circle.stride(start, slot, direction)
+      }
     } by {
       prove @has(@frame.key_of(slot))
       @frame.keeps_distance(arc.start, @frame.key_of(slot), :clockwise)

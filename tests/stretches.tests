@@ -1,0 +1,76 @@
+// Examples of entries that cover more than one position.
+
+import circle_map { CircleMap, Entry }
+
+// The night covers 22 to 5, and the day 9 to 11.
+fn shifts() -> CircleMap<Text> {
+  var map = CircleMap<Text>.new(24)
+  map.book(22, 8, "night")
+  map.book(9, 3, "day")
+  _ = map.put(18, "call")
+  map
+}
+
+fn describe(entry: Entry<Text>) -> Text { "{entry.value} at {entry.key} for {entry.width}" }
+
+fn describe_at(map: CircleMap<Text>, key: Int) -> Text? { map.at_or_next(key).map(describe) }
+
+fn snapshot(map: CircleMap<Text>) -> List<Text?> {
+  List.filled_by(24, key => if map.has(key) { describe_at(map, key) } else { none })
+}
+
+test "a clash names the entry that covers the first taken position, and changes nothing" {
+  var map = shifts()
+  expect map.book(19, 5, "extra") fails :clash(22)
+  expect map.book(7, 24, "extra") fails :clash(9)
+  expect map.book(22, 1, "extra") fails :clash(22)
+  expect map.book(3, 9, "extra") fails :clash(22)
+  expect map.size() == 3 and snapshot(map) == snapshot(shifts())
+}
+
+test "a width is refused unless it's from 1 to the period, even where it would clash" {
+  var map = shifts()
+  width = each(0, 25, -1, Int.min_value(), Int.max_value())
+  expect map.book(each(12, 22), width, "extra") fails :bad_width
+  expect map.size() == 3 and snapshot(map) == snapshot(shifts())
+}
+
+test "entries that touch stay separate" {
+  var map = shifts()
+  map.book(-18, 3, "day")
+  expect map.size() == 4 and describe_at(map, 8) == "day at 6 for 3"
+  expect map.remove(6) == "day" and map.get(5) == "night" and map.get(9) == "day"
+}
+
+test "any covered position stands for its whole entry" {
+  var map = shifts()
+  expect map.get(26) == "night" and map.get(6) is none
+  expect map.put(3, "late") == "night" and describe_at(map, 22) == "late at 22 for 8"
+  expect map.update(11, (edit name) => name.add("time")) and map.get(9) == "daytime"
+  expect map.remove(0) == "late" and not map.has(22) and not map.has(5) and map.size() == 2
+}
+
+test "the entry at or next from a covered position is the one that covers it" {
+  map = shifts()
+  expect map.at_or_next(3, each(:clockwise, :counterclockwise)).map(describe) == "night at 22 for 8"
+  expect describe_at(map, 12) == "call at 18 for 1"
+}
+
+test "a mirrored entry's key is the image of its last position" {
+  var map = shifts()
+  map.mirror(0)
+  expect describe_at(map, 6) == "call at 6 for 1" and describe_at(map, 13) == "day at 13 for 3"
+  expect describe_at(map, 19) == "night at 19 for 8"
+  map.rotate(5)
+  expect describe_at(map, 11) == "call at 11 for 1" and describe_at(map, 18) == "day at 18 for 3"
+  expect describe_at(map, 0) == "night at 0 for 8"
+}
+
+test "one entry can cover the whole of the largest circle" {
+  period = Int.max_value()
+  var map = CircleMap<Text>.new(period)
+  map.book(-1, period, "always")
+  expect map.get(12345) == "always"
+  map.mirror(0)
+  expect map.at_or_next(0)?.key == 2
+}
