@@ -1,5 +1,8 @@
 // A slow map that's written from the spec's words, and shares no code with the package. It works in
 // 128 bits, so it's exact for every period.
+//
+// It knows nothing of widths, and has to stay so: it's what a map has to answer while every width
+// is 1. The model with widths is in stretch_model.tests.
 
 pub data Model { period: Int, entries: Map<Int, Int> = Map() }
 

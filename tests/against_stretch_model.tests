@@ -1,0 +1,129 @@
+// Makes the same changes to a CircleMap and to the model with widths, and compares their answers.
+
+import circle_map { CircleMap, Direction, Entry, Period }
+import ./stretch_model { Item, Outcome, StretchModel }
+
+// A drawn width is seldom valid and seldom fits, so `book_share` takes a share of the period.
+type Step =
+  | book(Int, Int)
+  | book_share(Int, u8)
+  | put(Int, Int)
+  | remove(Int)
+  | remove_stored(u8)
+  | overwrite(Int, Int)
+  | rotate(Int)
+  | mirror(Int)
+
+fn book(edit map: CircleMap<Int>, key: Int, width: Int, value: Int) -> Outcome {
+  map.book(key, width, value) catch error {
+    return match error {
+      :bad_width => :bad_width
+      :clash(named) => :clash(named)
+    }
+  }
+
+  :booked
+}
+
+fn take_step(edit map: CircleMap<Int>, edit model: StretchModel, step: Step) {
+  match step {
+    :book(key, width) => expect book(edit map, key, width, key) == model.book(key, width, key)
+    :book_share(key, share) => {
+      take_step(edit map, edit model, :book(key, max(1, model.period / (1 + share % 8))))
+    }
+    :put(key, value) => expect map.put(key, value) == model.put(key, value)
+    :remove(key) => expect map.remove(key) == model.remove(key)
+    :remove_stored(pick) => {
+      if not model.items.is_empty() {
+        take_step(edit map, edit model, :remove(model.last(model.items[pick % model.items.size])))
+      }
+    }
+    :overwrite(key, new_value) => {
+      expect map.update(key, (edit value) => { value = new_value }) == (model.get(key) is not none)
+      if model.get(key) is not none { _ = model.put(key, new_value) }
+    }
+    :rotate(amount) => {
+      map.rotate(amount)
+      model.rotate(amount)
+    }
+    :mirror(axis) => {
+      map.mirror(axis)
+      model.mirror(axis)
+    }
+  }
+}
+
+fn item(entry: Entry<Int>) -> Item {
+  Item { key: entry.key, width: entry.width, value: entry.value }
+}
+
+fn sign_of(direction: Direction) -> Int {
+  if direction == :clockwise { 1 } else { -1 }
+}
+
+fn compare_at(map: CircleMap<Int>, model: StretchModel, key: Int) {
+  expect map.size() == model.items.size and map.is_empty() == model.items.is_empty()
+  expect map.get(key) == model.get(key)
+  expect map.has(key) == (model.get(key) is not none)
+  for direction in Direction.all {
+    sign = sign_of(direction)
+    expect map.at_or_next(key, direction).map(item) == model.lap(key, sign).first()
+  }
+}
+
+fn run(period: Period, steps: [(Step, Int, Int)]) {
+  var map = CircleMap<Int>.new(period), model = StretchModel { period }
+  for (step, start, _) in steps {
+    take_step(edit map, edit model, step)
+    compare_at(map, model, start)
+  }
+
+  // A drawn position is seldom at the edge of an entry on a large circle.
+  for stored in model.items {
+    for edge in [stored.key, model.last(stored)] {
+      for key in edge - 1..=edge + 1 { compare_at(map, model, key) }
+    }
+  }
+}
+
+type SmallPeriod = Int where 1 <= it <= 24
+
+test "a crowded circle agrees with the model" (period: SmallPeriod, steps: List<(Step, Int, Int)>) {
+  run(period, steps)
+}
+
+test "a circle of any size agrees with the model" (period: Period, steps: List<(Step, Int, Int)>) {
+  run(period, steps)
+}
+
+test "the largest circle agrees with the model" (steps: List<(Step, Int, Int)>) {
+  run(Int.max_value(), steps)
+}
+
+// Each position is free, starts an entry or continues one, so the digits of `layout` in base 3
+// reach every way to book the circle, up to a rotation.
+fn book_layout(edit map: CircleMap<Int>, edit model: StretchModel, layout: Int) {
+  digits = List.filled_by(model.period, at => layout / 3.pow(at) % 3)
+  for key, digit in digits {
+    if digit != 1 { continue }
+    width = 1 + (digits[key + 1..].find_where(next => next != 2) else digits.size - key - 1)
+    take_step(edit map, edit model, :book(key, width))
+  }
+}
+
+test "every small circle agrees with the model, however it's turned" {
+  period = each(1..=5)
+  var map = CircleMap<Int>.new(period), model = StretchModel { period }
+  book_layout(edit map, edit model, each(0..3.pow(period)))
+  for turn in 0..2 * period {
+    take_step(edit map, edit model, if turn == period { :mirror(0) } else { :rotate(1) })
+    for start in 0..period {
+      compare_at(map, model, start)
+      for width in 0..=period + 1 {
+        var booked = copy map, booked_model = copy model
+        take_step(edit booked, edit booked_model, :book(start, width))
+        compare_at(booked, booked_model, start + width - 1)
+      }
+    }
+  }
+}

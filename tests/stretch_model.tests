@@ -1,0 +1,67 @@
+// A slow map of entries with widths, which is written from the spec's words and shares no code with
+// the package. It works in 128 bits, so it's exact for every period.
+
+pub data Item { key: Int, width: Int, value: Int }
+
+pub type Outcome = booked | bad_width | clash(Int)
+
+pub data StretchModel { period: Int, items: List<Item> = [] }
+
+pub fn StretchModel.wrap(self, key: i128) -> Int { Int((key % @period + @period) % @period) }
+
+// The direction is given as a sign, which is 1 for clockwise and -1 for counterclockwise.
+fn StretchModel.distance(self, start: Int, end: Int, sign: Int) -> Int {
+  @wrap((i128(end) - start) * sign)
+}
+
+pub fn StretchModel.last(self, item: Item) -> Int { @wrap(i128(item.key) + item.width - 1) }
+
+fn StretchModel.covers(self, item: Item, key: Int) -> Bool {
+  @distance(item.key, key, 1) < item.width
+}
+
+// How far it is from `start` to the first of an item's positions that's met.
+fn StretchModel.reach(self, start: Int, item: Item, sign: Int) -> Int {
+  if @covers(item, start) { return 0 }
+  min(@distance(start, item.key, sign), @distance(start, @last(item), sign))
+}
+
+// Every item, in the order that they're first met on going round from `start`.
+pub fn StretchModel.lap(self, start: Int, sign: Int) -> List<Item> {
+  @items.sorted_by(item => @reach(start, item, sign))
+}
+
+pub fn StretchModel.sweep(self, start: Int, length: Int, sign: Int) -> List<Item> {
+  @lap(start, sign).filter(item => @reach(start, item, sign) < length)
+}
+
+fn StretchModel.find(self, key: Int) -> Int? { @items.find_where(item => @covers(item, key)) }
+
+pub fn StretchModel.get(self, key: Int) -> Int? { @items[try @find(key)].value }
+
+pub fn StretchModel.put(edit self, key: Int, value: Int) -> Int? {
+  if @find(key) is some(at) { return replace(edit @items[at].value, value) }
+  @items.push(Item { key: @wrap(key), width: 1, value })
+  none
+}
+
+pub fn StretchModel.remove(edit self, key: Int) -> Int? { @items.remove(try @find(key)).value }
+
+fn StretchModel.outcome(self, key: Int, width: Int) -> Outcome {
+  if width < 1 or width > @period { return :bad_width }
+  if @sweep(key, width, 1).first() is some(item) { :clash(item.key) } else { :booked }
+}
+
+pub fn StretchModel.book(edit self, key: Int, width: Int, value: Int) -> Outcome {
+  outcome = @outcome(key, width)
+  if outcome == :booked { @items.push(Item { key: @wrap(key), width, value }) }
+  outcome
+}
+
+pub fn StretchModel.rotate(edit self, amount: Int) {
+  @items = @items.map(item => Item { ..item, key: @wrap(i128(item.key) + amount) })
+}
+
+pub fn StretchModel.mirror(edit self, axis: Int) {
+  @items = @items.map(item => Item { ..item, key: @wrap(i128(axis) * 2 - @last(item)) })
+}
