@@ -65,6 +65,13 @@ pub fn Circle.edge(self, stretch: Stretch, direction: Direction) -> Int {
   }
 }
 
+// Returns the position that comes just after a stretch, on going through it in a direction.
+pub fn Circle.past(self, stretch: Stretch, direction: Direction) -> Int {
+  require @has_stretch(stretch)
+
+  @advance(@edge(stretch, direction), 1, direction)
+}
+
 // Returns how far it is from `position` to any part of a stretch, which is 0 if it's inside.
 pub fn Circle.distance_to(self, position: Int, stretch: Stretch, direction: Direction) -> Distance {
   require @has(position), @has_stretch(stretch)

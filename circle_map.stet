@@ -175,7 +175,7 @@ pub fn CircleMap.book(edit self, key: Int, width: Int, take value: V) fails Book
 // Returns the stretch of the first entry that covers any of the `width` positions from `key`.
 fn CircleMap.first_clash(self, key: Int, width: Int) -> Stretch? {
   first = (try @at_or_next(key)).stretch()
-  if @frame.circle.distance_to(@wrap(key), first, :clockwise) < width { first } else { none }
+  if @distance_to(key, first, :clockwise) < width { first } else { none }
 }
 
 // Removes the whole entry that covers `key` and returns its value, or returns none if there's none.
@@ -201,45 +201,57 @@ pub fn CircleMap.at_or_next(self, key: Int, direction: Direction = :clockwise) -
   entry_of(@frame, try @ring.slots.seek(@frame.slot_of(key), @frame.slot_direction(direction)))
 }
 
-// Returns the first entry past `key` in a direction. It's none if the map is empty. An entry at
-// `key` itself is a whole turn away, so it's returned only if there's no other.
+// Returns the first entry past `key` in a direction. It's none if the map is empty. An entry that
+// covers `key` is passed over, so it's returned only if there's no other.
 pub fn CircleMap.next(self, key: Int, direction: Direction = :clockwise) -> Entry<V>? {
   claim (result is none) == @is_empty()
   claim if result is some(entry) { @holds(entry) }
   claim if result is some(entry) {
     every other: Int {
-      if @has(other) and @wrap(other) != @wrap(key) {
-        0 < @distance(key, entry.key, direction) <= @distance(key, other, direction)
+      if @has(other) and not @covers(@stretch_for(key), other) {
+        0 < @reach(key, entry.stretch(), direction) <= @distance(key, other, direction)
       }
     }
   }
 
-  @at_or_next(@frame.circle.advance(@wrap(key), 1, direction), direction)
+  first = try @at_or_next(key, direction)
+  if @distance_to(key, first.stretch(), direction) > 0 { return first }
+  @at_or_next(@frame.circle.past(first.stretch(), direction), direction)
 }
 
-// Returns the entry that's closest to `key`, or the one clockwise of it if two are equally close.
-// It's none if the map is empty.
+// Returns the entry that covers the closest position to `key`, or the one clockwise of it if two
+// are equally close. It's none if the map is empty.
 pub fn CircleMap.nearest(self, key: Int) -> Entry<V>? {
   claim (result is none) == @is_empty()
   claim if result is some(entry) { @holds(entry) }
   claim if result is some(entry) {
     every other: Int {
-      if @has(other) { @separation(key, entry.key) <= @separation(key, other) }
+      if @has(other) {
+        @shortest_reach(key, entry.stretch()) <= @separation(key, other)
+      }
     }
   }
 
   // If the position that's as far clockwise has an entry, then that's the one.
   claim if result is some(entry) {
     every other: Int {
-      if @has(other) and @distance(key, other) == @separation(key, entry.key) {
-        entry.key == @wrap(other)
+      if @has(other) and @distance(key, other) == @shortest_reach(key, entry.stretch()) {
+        @covers(entry.stretch(), other)
       }
     }
   }
 
   ahead = try @at_or_next(key, :clockwise)
   behind = try @at_or_next(key, :counterclockwise)
-  if @distance(key, ahead.key) <= @distance(behind.key, key) { ahead } else { behind }
+  to_ahead = @distance_to(key, ahead.stretch(), :clockwise)
+  to_behind = @distance_to(key, behind.stretch(), :counterclockwise)
+  if to_ahead <= to_behind { ahead } else { behind }
+}
+
+fn CircleMap.distance_to(self, key: Int, stretch: Stretch, direction: Direction) -> Distance {
+  require @frame.circle.has_stretch(stretch)
+
+  @frame.circle.distance_to(@wrap(key), stretch, direction)
 }
 
 // An iterator over some of a map's entries. The map can't be changed while it's in use.
@@ -449,6 +461,10 @@ pub spec fn CircleMap.covers(self, stretch: Stretch, key: Int) -> Bool {
 // How far it is from `key` to the first position of a stretch that's met, or 0 from inside it.
 pub spec fn CircleMap.reach(self, key: Int, stretch: Stretch, direction: Direction) -> Int {
   @frame.circle.reach(@wrap(key), stretch, direction)
+}
+
+pub spec fn CircleMap.shortest_reach(self, key: Int, stretch: Stretch) -> Int {
+  min(@reach(key, stretch, :clockwise), @reach(key, stretch, :counterclockwise))
 }
 
 // Whether no covered position is met before `stretch`, on going round from `key`.

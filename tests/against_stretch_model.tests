@@ -65,9 +65,11 @@ fn compare_at(map: CircleMap<Int>, model: StretchModel, key: Int) {
   expect map.size() == model.items.size and map.is_empty() == model.items.is_empty()
   expect map.get(key) == model.get(key)
   expect map.has(key) == (model.get(key) is not none)
+  expect map.nearest(key).map(item) == model.nearest(key)
   for direction in Direction.all {
     sign = sign_of(direction)
     expect map.at_or_next(key, direction).map(item) == model.lap(key, sign).first()
+    expect map.next(key, direction).map(item) == model.next(key, sign)
   }
 }
 

@@ -35,6 +35,16 @@ pub fn StretchModel.sweep(self, start: Int, length: Int, sign: Int) -> List<Item
   @lap(start, sign).filter(item => @reach(start, item, sign) < length)
 }
 
+pub fn StretchModel.next(self, start: Int, sign: Int) -> Item? {
+  lap = @lap(start, sign)
+  lap.first_where(item => not @covers(item, start)) else lap.first()
+}
+
+pub fn StretchModel.nearest(self, target: Int) -> Item? {
+  // The lap is clockwise, and the first of those that tie is chosen.
+  @lap(target, 1).min_by(item => min(@reach(target, item, 1), @reach(target, item, -1)))
+}
+
 fn StretchModel.find(self, key: Int) -> Int? { @items.find_where(item => @covers(item, key)) }
 
 pub fn StretchModel.get(self, key: Int) -> Int? { @items[try @find(key)].value }

@@ -56,6 +56,19 @@ test "the entry at or next from a covered position is the one that covers it" {
   expect describe_at(map, 12) == "call at 18 for 1"
 }
 
+test "the next entry passes over the one that covers the position, unless that's alone" {
+  var map = shifts()
+  expect map.next(3)?.value == "day" and map.next(3, :counterclockwise)?.value == "call"
+  _ = (map.remove(9), map.remove(18))
+  expect map.next(3, each(:clockwise, :counterclockwise))?.value == "night"
+}
+
+test "the nearest entry is measured to its closest position" {
+  map = shifts()
+  expect map.nearest(6)?.value == "night" and map.nearest(14)?.value == "day"
+  expect map.nearest(7)?.value == "day"  // This is a tie.
+}
+
 test "a mirrored entry's key is the image of its last position" {
   var map = shifts()
   map.mirror(0)
