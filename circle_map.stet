@@ -270,23 +270,24 @@ pub Entries<V> is Iterator {
   }
 }
 
-// Returns every entry, in the order that they're met on going once round from `start`.
+// Returns every entry, in the order that they're first met on going once round from `start`.
 pub fn CircleMap.iter(self, start: Int = 0, direction: Direction = :clockwise) -> Entries<V> {
   claim @is_sweep(result.remaining(), start, @period(), direction)
 
   @sweep(start, @period(), direction)
 }
 
-// Returns the entries from `start` to `end` in order, including any at either end. If the two are
-// the same key, as 0 and 360 are on a compass, the arc is that one position.
+// Returns the entries that cover any position from `start` to `end`, including both, in the order
+// that they're first met. If the two are the same key, as 0 and 360 are on a compass, the arc is
+// that one position.
 pub fn CircleMap.arc(self, start: Int, end: Int, direction: Direction = :clockwise) -> Entries<V> {
   claim @is_sweep(result.remaining(), start, @distance(start, end, direction) + 1, direction)
 
   @sweep(start, @distance(start, end, direction) + 1, direction)
 }
 
-// Returns the entries that are less than `length` from `start` in a direction, in order. So a
-// length of 0 gives none, and a length of a period or more gives each entry once.
+// Returns the entries that cover any position less than `length` from `start` in a direction, in
+// order. So a length of 0 gives none, and a length of a period or more gives each entry once.
 pub fn CircleMap.sweep(
   self,
   start: Int,
@@ -532,7 +533,8 @@ pub spec fn Entries.remaining(self) -> [Entry<V>] {
   @walk.remaining().map(found => entry_of(@frame, found))
 }
 
-// Whether these are just the entries that are less than `length` from `start`, nearest first.
+// Whether these are just the entries that cover a position less than `length` from `start`, in the
+// order that they're first met.
 pub spec fn CircleMap.is_sweep(
   self,
   entries: [Entry<V>],
@@ -541,16 +543,17 @@ pub spec fn CircleMap.is_sweep(
   direction: Direction,
 ) -> Bool {
   (every entry in entries {
-    @holds(entry) and @distance(start, entry.key, direction) < length
+    @holds(entry) and @reach(start, entry.stretch(), direction) < length
   })
     and (every key: Int {
       if @has(key) and @distance(start, key, direction) < length {
-        any entry in entries { entry.key == @wrap(key) }
+        any entry in entries { @stretch_at(key) == entry.stretch() }
       }
     })
     and every j in 0..entries.size {
       every i in 0..j {
-        @distance(start, entries[i].key, direction) < @distance(start, entries[j].key, direction)
+        @reach(start, entries[i].stretch(), direction)
+          < @reach(start, entries[j].stretch(), direction)
       }
     }
 }

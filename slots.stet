@@ -113,11 +113,27 @@ pub Walk<V> is Iterator {
   }
 }
 
-// Returns the entries in the `count` slots that begin at `start`.
+// Returns the entries that cover any of the `count` slots that begin at `start`.
 pub fn Slots.walk(self, start: Int, count: Int, direction: Direction) -> Walk<V> {
   require @circle.has(start), 0 <= count <= @circle.period
 
   claim @is_sweep(result.remaining(), start, count, direction)
+
+  if count == 0 { return @walk_starts(start, 0, direction) }
+
+  // Just one of them can start outside the arc, and that's the one that covers its counterclockwise
+  // end. So the arc is lengthened at that end, to take in its start.
+  end = if direction == :clockwise { start } else { @circle.advance(start, count - 1, direction) }
+  new_end = @find(end)?.key else end
+  added = min(@circle.distance(new_end, end, :clockwise), @circle.period - count)
+  @walk_starts(if direction == :clockwise { new_end } else { start }, count + added, direction)
+}
+
+// Returns the entries that start in the `count` slots that begin at `start`.
+fn Slots.walk_starts(self, start: Int, count: Int, direction: Direction) -> Walk<V> {
+  require @circle.has(start), 0 <= count <= @circle.period
+
+  claim @is_sweep_of_starts(result.remaining(), start, count, direction)
 
   match direction {
     :clockwise => {
@@ -137,7 +153,8 @@ pub fn Slots.walk(self, start: Int, count: Int, direction: Direction) -> Walk<V>
   }
 }
 
-// Returns the entries in the slots `low..high`, in the order that `direction` meets them.
+// Returns the entries that start in the slots `low..high`, in the order that `direction` meets
+// them.
 fn Slots.run(self, low: Int, high: Int, direction: Direction) -> Iter<Int, Booking<V>> {
   claim result.is_valid() and @is_run(result.remaining(), low, high, direction)
 
@@ -236,8 +253,33 @@ spec fn Slots.is_run(
     }
 }
 
-// Whether these are just the entries that are less than `count` from `start`, nearest first.
+// Whether these are just the entries that cover a slot less than `count` from `start`, nearest
+// first.
 pub spec fn Slots.is_sweep(
+  self,
+  entries: [Stored<V>],
+  start: Int,
+  count: Int,
+  direction: Direction,
+) -> Bool {
+  (every entry in entries {
+    @holds(entry) and @circle.reach(start, stretch_of(entry), direction) < count
+  })
+    and (every stretch: Stretch {
+      if @has_stretch(stretch) and @circle.reach(start, stretch, direction) < count {
+        any entry in entries { stretch_of(entry) == stretch }
+      }
+    })
+    and every j in 0..entries.size {
+      every i in 0..j {
+        @circle.reach(start, stretch_of(entries[i]), direction)
+          < @circle.reach(start, stretch_of(entries[j]), direction)
+      }
+    }
+}
+
+// Whether these are just the entries that start less than `count` from `start`, nearest first.
+spec fn Slots.is_sweep_of_starts(
   self,
   entries: [Stored<V>],
   start: Int,

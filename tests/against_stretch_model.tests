@@ -70,20 +70,35 @@ fn compare_at(map: CircleMap<Int>, model: StretchModel, key: Int) {
     sign = sign_of(direction)
     expect map.at_or_next(key, direction).map(item) == model.lap(key, sign).first()
     expect map.next(key, direction).map(item) == model.next(key, sign)
+    expect map.iter(key, direction).map(item) == model.lap(key, sign)
+  }
+}
+
+fn compare_between(map: CircleMap<Int>, model: StretchModel, start: Int, end: Int) {
+  for direction in Direction.all {
+    sign = sign_of(direction)
+    expect map.arc(start, end, direction).map(item) == model.arc(start, end, sign)
+    for length in [model.wrap(end), max(end, 0)] {
+      expect map.sweep(start, length, direction).map(item) == model.sweep(start, length, sign)
+    }
   }
 }
 
 fn run(period: Period, steps: [(Step, Int, Int)]) {
   var map = CircleMap<Int>.new(period), model = StretchModel { period }
-  for (step, start, _) in steps {
+  for (step, start, end) in steps {
     take_step(edit map, edit model, step)
     compare_at(map, model, start)
+    compare_between(map, model, start, end)
   }
 
   // A drawn position is seldom at the edge of an entry on a large circle.
   for stored in model.items {
     for edge in [stored.key, model.last(stored)] {
-      for key in edge - 1..=edge + 1 { compare_at(map, model, key) }
+      for key in edge - 1..=edge + 1 {
+        compare_at(map, model, key)
+        compare_between(map, model, stored.key, key)
+      }
     }
   }
 }
@@ -121,6 +136,7 @@ test "every small circle agrees with the model, however it's turned" {
     take_step(edit map, edit model, if turn == period { :mirror(0) } else { :rotate(1) })
     for start in 0..period {
       compare_at(map, model, start)
+      for end in 0..period { compare_between(map, model, start, end) }
       for width in 0..=period + 1 {
         var booked = copy map, booked_model = copy model
         take_step(edit booked, edit booked_model, :book(start, width))

@@ -35,6 +35,10 @@ pub fn StretchModel.sweep(self, start: Int, length: Int, sign: Int) -> List<Item
   @lap(start, sign).filter(item => @reach(start, item, sign) < length)
 }
 
+pub fn StretchModel.arc(self, start: Int, end: Int, sign: Int) -> List<Item> {
+  @lap(start, sign).filter(item => @reach(start, item, sign) <= @distance(start, end, sign))
+}
+
 pub fn StretchModel.next(self, start: Int, sign: Int) -> Item? {
   lap = @lap(start, sign)
   lap.first_where(item => not @covers(item, start)) else lap.first()

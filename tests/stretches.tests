@@ -1,6 +1,6 @@
 // Examples of entries that cover more than one position.
 
-import circle_map { CircleMap, Entry }
+import circle_map { CircleMap, Entries, Entry }
 
 // The night covers 22 to 5, and the day 9 to 11.
 fn shifts() -> CircleMap<Text> {
@@ -67,6 +67,20 @@ test "the nearest entry is measured to its closest position" {
   map = shifts()
   expect map.nearest(6)?.value == "night" and map.nearest(14)?.value == "day"
   expect map.nearest(7)?.value == "day"  // This is a tie.
+}
+
+fn values(entries: Entries<Text>) -> List<Text> { (copy entries).map(entry => copy entry.value) }
+
+test "an arc gives each entry that it touches once, in the order first met" {
+  map = shifts()
+  expect values(map.arc(4, 23)) == ["night", "day", "call"]
+  expect values(map.arc(10, 3, :counterclockwise)) == ["day", "night"]
+  expect values(map.arc(0, 1)) == ["night"] and values(map.arc(6, 8)) == []
+  expect values(map.iter()) == ["night", "day", "call"]
+}
+
+test "a sweep of no positions gives nothing, even inside an entry" {
+  expect values(shifts().sweep(3, 0, each(:clockwise, :counterclockwise))) == []
 }
 
 test "a mirrored entry's key is the image of its last position" {
