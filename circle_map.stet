@@ -43,8 +43,12 @@ fn Entry.stretch(self) -> Stretch { Stretch { start: @key, width: @width } }
 // Why a booking was refused. A clash has the key of the entry that's in the way.
 pub type BookingError = bad_width | clash(Int)
 
-// Part of the circle, which runs clockwise for `length` from the key `start` to the key `end`.
+// Part of the circle, which runs clockwise for `length` from the position `start` to `end`.
 pub data Arc { start: Int, end: Int, length: Distance }
+
+// The `count` uncovered positions of a gap, which run clockwise from `start`. If there are none,
+// `start` is the gap's end.
+pub data FreePart { start: Int, count: Distance }
 
 pub type CircleMap<V: Owned> { ring: Ring<V>, frame: Frame } where ring.slots.circle == frame.circle
 
@@ -311,8 +315,8 @@ pub fn CircleMap.gaps(self) -> List<Arc> {
   claim every gap in result { @is_gap(gap) }
   claim @are_keys_in_order(result.map(gap => gap.start))
 
-  keys = @iter().map(entry => entry.key)
-  proof @lap_has_keys_in_order(@iter().remaining(), keys)
+  // A clockwise lap from 0 would begin with the highest key, if that entry crossed zero.
+  keys = @iter(-1, :counterclockwise).map(entry => entry.key).reversed()
   gaps = List.filled_by(keys.size, at => {
     start = keys[at]
     end = if at + 1 < keys.size { keys[at + 1] } else { keys[0] }
@@ -324,8 +328,24 @@ pub fn CircleMap.gaps(self) -> List<Arc> {
   gaps
 }
 
-// Returns the longest of the gaps, or none if the map is empty. Of those that tie, it's the first
-// that starts at `ties_from` or clockwise of it.
+// Returns the uncovered part of the gap that `key` is in, or none if the map is empty. A gap's
+// start is in it and its end isn't, so the free part of `gap` is `free_part(gap.start)`.
+pub fn CircleMap.free_part(self, key: Int) -> FreePart? {
+  claim (result is none) == @is_empty()
+  claim if result is some(free) {
+    every gap: Arc {
+      if @is_gap(gap) and @distance(gap.start, key) < gap.length { @is_free_part(free, gap) }
+    }
+  }
+
+  before = try @at_or_next(key, :counterclockwise)
+  start = @frame.circle.past(before.stretch(), :clockwise)
+  after = try @at_or_next(start)
+  FreePart { start, count: @distance(start, after.key) }
+}
+
+// Returns the gap with the most free positions, or none if the map is empty. Of those that tie,
+// it's the first that starts at `ties_from` or clockwise of it.
 pub fn CircleMap.widest_gap(self, ties_from: Int = 0) -> Arc? {
   claim (result is none) == @is_empty()
   claim if result is some(widest) { @is_gap(widest) }
@@ -335,25 +355,30 @@ pub fn CircleMap.widest_gap(self, ties_from: Int = 0) -> Arc? {
     }
   }
 
-  proof @ring.has_gap_unless_empty()
-  slots = try @ring.gaps.widest(@frame.slot_of(ties_from), @frame.slot_direction(:clockwise))
-  start = @frame.key_of(slots.0)
-  end = @frame.key_of(slots.1)
-  widest = Arc { start, end, length: @frame.circle.gap_length(start, end) }
-  proof @ring.index_has_neighbors(slots.0, slots.1, @frame.slot_direction(:clockwise))
-  proof @gap_is_indexed(widest)
-  prove every gap: Arc {
-    if @is_gap(gap) { @is_chosen_over(widest, gap, ties_from) }
-  } by {
-    @gap_is_indexed(gap)
-    @order_is_kept(widest, gap, ties_from)
-  }
-
-  widest
+  // If `ties_from` is partway through an entry, that entry's gap starts behind it and comes last.
+  first = try @widest_by_last_position(ties_from)
+  is_behind = 0 < @distance(first.start, ties_from) < (try @find_stretch(first.start)).width
+  if is_behind { @widest_by_last_position(first.end) } else { first }
 }
 
-// Returns the shortest arc that holds every key, or none if the map is empty. It's the rest of the
-// circle from `widest_gap(ties_from)`, so a lone key's has length 0.
+// Returns the widest gap as the index has it. Of those that tie, that's the one after the first
+// entry whose last position is at `origin` or clockwise of it.
+fn CircleMap.widest_by_last_position(self, origin: Int) -> Arc? {
+  slots = try @ring.gaps.widest(@frame.slot_of(origin), @frame.slot_direction(:clockwise))
+  start = (try @find_stretch(@frame.key_of(slots.0))).start
+  end = @frame.key_of(slots.1)
+  Arc { start, end, length: @frame.circle.gap_length(start, end) }
+}
+
+fn CircleMap.find_stretch(self, key: Int) -> Stretch? {
+  claim result == @stretch_at(key)
+
+  @frame.keys_of(stretch_of(try @ring.slots.find(@frame.slot_of(key))))
+}
+
+// Returns the shortest arc that holds every covered position, or none if the map is empty. It runs
+// from the end of `widest_gap(ties_from)` to the last position of the entry at that gap's start, so
+// a lone entry's is one shorter than its width.
 pub fn CircleMap.covering_arc(self, ties_from: Int = 0) -> Arc? {
   claim (result is none) == @is_empty()
   claim if result is some(arc) { 0 <= arc.start < @period() and 0 <= arc.end < @period() }
@@ -367,31 +392,34 @@ pub fn CircleMap.covering_arc(self, ties_from: Int = 0) -> Arc? {
     }
   }
 
-  // Wherever another arc starts, it has to be at least as long to reach every key.
+  // Wherever another arc starts, it has to be at least as long to reach every covered position.
   claim if result is some(arc) {
     every start: Int {
       any key: Int { @has(key) and @distance(start, key) >= arc.length }
     }
   }
 
-  // Of the arcs that are as short, it's the first to end at `ties_from` or clockwise of it.
+  // Of the arcs that are as short, it's the first to end in an entry whose key is at `ties_from` or
+  // clockwise of it.
   claim if result is some(arc) {
     every end: Int {
       if @can_cover_up_to(end, arc.length) {
-        @distance(ties_from, arc.end) <= @distance(ties_from, end)
+        @distance(ties_from, @stretch_for(arc.end).start)
+          <= @distance(ties_from, @stretch_for(end).start)
       }
     }
   }
 
   claim if result is some(arc) {
-    @widest_gap(ties_from) == Arc { start: arc.end, end: arc.start, length: @period() - arc.length }
+    @widest_gap(ties_from) is some(gap)
+      and arc.start == gap.end
+      and arc.end == @frame.circle.last(@stretch_for(gap.start))
+      and arc.length == @period() - 1 - @free_count(gap)
   }
 
   gap = try @widest_gap(ties_from)
-  proof @rest_holds_every_key(gap)
-  proof @no_shorter_arc_holds_every_key(gap.length)
-  proof @no_tied_arc_ends_sooner(gap, ties_from)
-  Arc { start: gap.end, end: gap.start, length: @period() - gap.length }
+  end = @frame.circle.edge(try @find_stretch(gap.start), :clockwise)
+  Arc { start: gap.end, end, length: @distance(gap.end, end) }
 }
 
 // Moves every entry clockwise by `amount`, or counterclockwise if that's negative. It takes
@@ -484,9 +512,7 @@ pub spec fn CircleMap.is_first_from(
 
 // Whether `named` is the key of the first entry that's met, on going clockwise from `key`.
 pub spec fn CircleMap.is_first_key_from(self, key: Int, named: Int) -> Bool {
-  @stretch_at(named) is some(stretch)
-    and stretch.start == named
-    and @is_first_from(key, stretch, :clockwise)
+  @is_key(named) and @is_first_from(key, @stretch_for(named), :clockwise)
 }
 
 pub spec fn CircleMap.has_room(self, key: Int, width: Int) -> Bool {
@@ -558,10 +584,15 @@ pub spec fn CircleMap.is_sweep(
     }
 }
 
+// Whether an entry starts at this position.
+pub spec fn CircleMap.is_key(self, key: Int) -> Bool {
+  0 <= key < @period() and @stretch_at(key) is some(stretch) and stretch.start == key
+}
+
 pub spec fn CircleMap.are_keys_in_order(self, keys: [Int]) -> Bool {
-  (every key in keys { 0 <= key < @period() and @has(key) })
+  (every key in keys { @is_key(key) })
     and (every key in 0..@period() {
-      if @has(key) { keys.has(key) }
+      if @is_key(key) { keys.has(key) }
     })
     and every j in 0..keys.size {
       every i in 0..j { keys[i] < keys[j] }
@@ -571,26 +602,40 @@ pub spec fn CircleMap.are_keys_in_order(self, keys: [Int]) -> Bool {
 // Whether an arc runs from a key of the map to the next, with no key between them.
 pub spec fn CircleMap.is_gap(self, arc: Arc) -> Bool {
   @is_between_keys(arc) and every key in 0..@period() {
-    if @has(key) { not (0 < @distance(arc.start, key) < arc.length) }
+    if @is_key(key) { not (0 < @distance(arc.start, key) < arc.length) }
   }
 }
 
 spec fn CircleMap.is_between_keys(self, arc: Arc) -> Bool {
-  0 <= arc.start < @period()
-    and 0 <= arc.end < @period()
-    and @has(arc.start)
-    and @has(arc.end)
+  @is_key(arc.start)
+    and @is_key(arc.end)
     and arc.length == arc.end - arc.start + (if arc.end <= arc.start { @period() } else { 0 })
 }
 
-// Whether `gap` is wider than `other`, or is as wide and starts no farther from `ties_from`.
+pub spec fn CircleMap.free_count(self, gap: Arc) -> Int {
+  gap.length - @stretch_for(gap.start).width
+}
+
+// Whether `free` is just the positions of a gap that no entry covers, which run up to its end.
+pub spec fn CircleMap.is_free_part(self, free: FreePart, gap: Arc) -> Bool {
+  0 <= free.start < @period()
+    and free.count == @distance(free.start, gap.end)
+    and free.count == @free_count(gap)
+    and every key: Int {
+      (@distance(free.start, key) < free.count)
+        == (@distance(gap.start, key) < gap.length and not @has(key))
+    }
+}
+
+// Whether `gap` has more free positions than `other`, or has as many and starts no farther from
+// `ties_from`.
 pub spec fn CircleMap.is_chosen_over(self, gap: Arc, other: Arc, ties_from: Int) -> Bool {
-  gap.length > other.length
-    or (gap.length == other.length
+  @free_count(gap) > @free_count(other)
+    or (@free_count(gap) == @free_count(other)
       and @distance(ties_from, gap.start) <= @distance(ties_from, other.start))
 }
 
-// Whether the arc of this length that ends at `end` holds every key.
+// Whether the arc of this length that ends at `end` holds every covered position.
 pub spec fn CircleMap.can_cover_up_to(self, end: Int, length: Int) -> Bool {
   every key: Int {
     if @has(key) { @distance(key, end) <= length }

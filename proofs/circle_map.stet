@@ -8,140 +8,6 @@ proof fn CircleMap.has_key_unless_empty(self) {
   prove if @ring.slots.seek(0, :clockwise) is some(found) { @has(@frame.key_of(found.key)) }
 }
 
-// A gap between keys is a gap between their slots, and is as long.
-proof fn CircleMap.gap_is_indexed(self, arc: Arc) {
-  spec start = @frame.slot_of(arc.start)
-  spec end = @frame.slot_of(arc.end)
-  spec direction = @frame.slot_direction(:clockwise)
-
-  claim if @is_between_keys(arc) { @frame.circle.stride(start, end, direction) == arc.length }
-  claim if @is_between_keys(arc) { @is_gap(arc) == @ring.gaps.has_along(start, end, direction) }
-
-  if not @is_between_keys(arc) { return }
-  @frame.keeps_distance(arc.start, arc.end, :clockwise)
-  @ring.index_has_neighbors(start, end, direction)
-  if @is_gap(arc) {
-    prove every slot: Int {
-      if @ring.slots.stretch_at(slot) is not none {
-        arc.length <= @frame.circle.stride(start, slot, direction)
-      }
-    } by {
-      prove @has(@frame.key_of(slot))
-      @frame.keeps_distance(arc.start, @frame.key_of(slot), :clockwise)
-    }
-  }
-
-  if @ring.gaps.has_along(start, end, direction) {
-    prove every key in 0..@period() {
-      if @has(key) { not (0 < @distance(arc.start, key) < arc.length) }
-    } by {
-      @frame.keeps_distance(arc.start, key, :clockwise)
-    }
-  }
-}
-
-// The index orders two gaps as `widest_gap` says that it does.
-proof fn CircleMap.order_is_kept(self, a: Arc, b: Arc, ties_from: Int) {
-  require @is_between_keys(a), @is_between_keys(b)
-
-  claim @is_chosen_over(a, b, ties_from) == @ring.gaps.comes_first(
-    (@frame.slot_of(a.start), @frame.slot_of(a.end)),
-    (@frame.slot_of(b.start), @frame.slot_of(b.end)),
-    @frame.slot_of(ties_from),
-    @frame.slot_direction(:clockwise),
-  )
-
-  @gap_is_indexed(a)
-  @gap_is_indexed(b)
-  @frame.keeps_distance(ties_from, a.start, :clockwise)
-  @frame.keeps_distance(ties_from, b.start, :clockwise)
-}
-
-// The rest of the circle from a gap holds every key.
-proof fn CircleMap.rest_holds_every_key(self, gap: Arc) {
-  require @is_gap(gap)
-
-  claim every key: Int {
-    if @has(key) { @distance(gap.end, key) <= @period() - gap.length }
-  } by {
-    @is_outside_gap(gap, key)
-  }
-}
-
-proof fn CircleMap.is_outside_gap(self, gap: Arc, key: Int) {
-  require @is_gap(gap), @has(key)
-
-  claim @distance(gap.end, key) <= @period() - gap.length
-
-  prove @has(@wrap(key))
-}
-
-proof fn CircleMap.no_shorter_arc_holds_every_key(self, widest: Int) {
-  require not @is_empty(),
-    every gap: Arc {
-      if @is_gap(gap) { gap.length <= widest }
-    }
-
-  claim every start: Int {
-    any key: Int { @has(key) and @distance(start, key) >= @period() - widest }
-  } by {
-    @reaches_past_a_gap(start, widest)
-  }
-}
-
-proof fn CircleMap.no_tied_arc_ends_sooner(self, widest: Arc, ties_from: Int) {
-  require @is_gap(widest),
-    every gap: Arc {
-      if @is_gap(gap) { @is_chosen_over(widest, gap, ties_from) }
-    }
-
-  claim every end: Int {
-    if @can_cover_up_to(end, @period() - widest.length) {
-      @distance(ties_from, widest.start) <= @distance(ties_from, end)
-    }
-  } by {
-    @tied_arc_ends_at_a_gap(widest, ties_from, end)
-  }
-}
-
-// An arc that holds every key leaves out at most the gap that its end is in.
-proof fn CircleMap.tied_arc_ends_at_a_gap(self, widest: Arc, ties_from: Int, end: Int) {
-  require @is_gap(widest), @can_cover_up_to(end, @period() - widest.length)
-  require every gap: Arc {
-    if @is_gap(gap) { @is_chosen_over(widest, gap, ties_from) }
-  }
-
-  claim @distance(ties_from, widest.start) <= @distance(ties_from, end)
-
-  if @at_or_next(end, :counterclockwise) is some(last) and @next(end) is some(first) {
-    spec gap = Arc {
-      start: last.key,
-      end: first.key,
-      length: @frame.circle.gap_length(last.key, first.key),
-    }
-
-    prove @is_gap(gap)
-    prove @distance(first.key, end) <= @period() - widest.length
-    prove @is_chosen_over(widest, gap, ties_from)
-    prove gap.length == widest.length and last.key == @wrap(end)
-  }
-}
-
-// An arc from `start` that holds every key leaves out at most the gap that `start` is in.
-proof fn CircleMap.reaches_past_a_gap(self, start: Int, widest: Int) {
-  require not @is_empty(),
-    every gap: Arc {
-      if @is_gap(gap) { gap.length <= widest }
-    }
-
-  claim any key: Int { @has(key) and @distance(start, key) >= @period() - widest }
-
-  if @next(start, :counterclockwise) is some(last) and @at_or_next(start) is some(first) {
-    spec length = @frame.circle.gap_length(last.key, first.key)
-    prove @is_gap(Arc { start: last.key, end: first.key, length })
-  }
-}
-
 // A sweep of the slots is a sweep of their keys.
 proof fn CircleMap.sweep_is_kept(
   self,
@@ -180,18 +46,6 @@ proof fn CircleMap.sweep_is_kept(
     prove every i in 0..slots.size {
       if slots[i].key == @frame.slot_of(key) { keyed[i].key == @wrap(key) }
     }
-  }
-}
-
-// A key's distance from 0 is the key itself, so a lap from there meets the keys in order.
-proof fn CircleMap.lap_has_keys_in_order(self, lap: [Entry<V>], keys: [Int]) {
-  require @is_sweep(lap, 0, @period(), :clockwise), keys == lap.map(entry => entry.key)
-
-  claim @are_keys_in_order(keys)
-
-  // This step keeps the search short.
-  prove every at in 0..keys.size {
-    keys[at] == lap[at].key and keys[at] == @distance(0, lap[at].key)
   }
 }
 

@@ -1,7 +1,7 @@
 // Makes the same changes to a CircleMap and to the model with widths, and compares their answers.
 
-import circle_map { CircleMap, Direction, Entry, Period }
-import ./stretch_model { Item, Outcome, StretchModel }
+import circle_map { Arc, CircleMap, Direction, Entry, Period }
+import ./stretch_model { Item, Outcome, Span, StretchModel }
 
 // A drawn width is seldom valid and seldom fits, so `book_share` takes a share of the period.
 type Step =
@@ -57,6 +57,8 @@ fn item(entry: Entry<Int>) -> Item {
   Item { key: entry.key, width: entry.width, value: entry.value }
 }
 
+fn span(arc: Arc) -> Span { Span { start: arc.start, end: arc.end, length: arc.length } }
+
 fn sign_of(direction: Direction) -> Int {
   if direction == :clockwise { 1 } else { -1 }
 }
@@ -84,12 +86,25 @@ fn compare_between(map: CircleMap<Int>, model: StretchModel, start: Int, end: In
   }
 }
 
+fn compare_gaps(map: CircleMap<Int>, model: StretchModel, key: Int) {
+  expect map.gaps().map(span) == model.gaps(0).map(gap => gap.span)
+  expect map.widest_gap(key).map(span) == model.widest_gap(key)
+  expect map.covering_arc(key).map(span) == model.covering_arc(key)
+  expect map.free_part(key).map(free => (free.start, free.count))
+    == model.gap_around(key).map(gap => (gap.free_start, gap.free_count))
+
+  widths = map.iter().map(entry => entry.width).sum()
+  free = map.gaps().filter_map(gap => map.free_part(gap.start)?.count).sum()
+  expect widths + free == if map.is_empty() { 0 } else { model.period }
+}
+
 fn run(period: Period, steps: [(Step, Int, Int)]) {
   var map = CircleMap<Int>.new(period), model = StretchModel { period }
   for (step, start, end) in steps {
     take_step(edit map, edit model, step)
     compare_at(map, model, start)
     compare_between(map, model, start, end)
+    compare_gaps(map, model, start)
   }
 
   // A drawn position is seldom at the edge of an entry on a large circle.
@@ -98,6 +113,7 @@ fn run(period: Period, steps: [(Step, Int, Int)]) {
       for key in edge - 1..=edge + 1 {
         compare_at(map, model, key)
         compare_between(map, model, stored.key, key)
+        compare_gaps(map, model, key)
       }
     }
   }
@@ -136,11 +152,13 @@ test "every small circle agrees with the model, however it's turned" {
     take_step(edit map, edit model, if turn == period { :mirror(0) } else { :rotate(1) })
     for start in 0..period {
       compare_at(map, model, start)
+      compare_gaps(map, model, start)
       for end in 0..period { compare_between(map, model, start, end) }
       for width in 0..=period + 1 {
         var booked = copy map, booked_model = copy model
         take_step(edit booked, edit booked_model, :book(start, width))
         compare_at(booked, booked_model, start + width - 1)
+        compare_gaps(booked, booked_model, start)
       }
     }
   }

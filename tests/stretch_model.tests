@@ -79,3 +79,41 @@ pub fn StretchModel.rotate(edit self, amount: Int) {
 pub fn StretchModel.mirror(edit self, axis: Int) {
   @items = @items.map(item => Item { ..item, key: @wrap(i128(axis) * 2 - @last(item)) })
 }
+
+pub data Span { start: Int, end: Int, length: Int }
+
+pub data Gap { span: Span, free_start: Int, free_count: Int }
+
+// The gap after each item, in the order that their keys are met on going clockwise from `origin`.
+pub fn StretchModel.gaps(self, origin: Int) -> List<Gap> {
+  @items.sorted_by(item => @distance(origin, item.key, 1)).map(item => {
+    ahead =
+      @items.map(other => if other == item { @period } else { @distance(item.key, other.key, 1) })
+    length = ahead.min() else panic("the map has `item`")
+    Gap {
+      span: Span { start: item.key, end: @wrap(i128(item.key) + length), length },
+      free_start: @wrap(i128(item.key) + item.width),
+      free_count: length - item.width,
+    }
+  })
+}
+
+pub fn StretchModel.gap_around(self, key: Int) -> Gap? {
+  @gaps(0).first_where(gap => @distance(gap.span.start, key, 1) < gap.span.length)
+}
+
+pub fn StretchModel.widest_gap(self, ties_from: Int) -> Span? {
+  @gaps(ties_from).min_by(gap => -gap.free_count)?.span
+}
+
+// Tries an arc that ends with each item and reaches back to all the keys, without looking at gaps.
+pub fn StretchModel.covering_arc(self, ties_from: Int) -> Span? {
+  arcs = @items.sorted_by(item => @distance(ties_from, item.key, 1)).map(item => {
+    end = @last(item)
+    length =
+      @items.map(other => @distance(end, other.key, -1)).max() else panic("the map has `item`")
+    Span { start: @wrap(i128(end) - length), end, length }
+  })
+
+  arcs.min_by(arc => arc.length)
+}

@@ -1,6 +1,6 @@
 // Examples of entries that cover more than one position.
 
-import circle_map { CircleMap, Entries, Entry }
+import circle_map { Arc, CircleMap, Entries, Entry, FreePart }
 
 // The night covers 22 to 5, and the day 9 to 11.
 fn shifts() -> CircleMap<Text> {
@@ -83,12 +83,49 @@ test "a sweep of no positions gives nothing, even inside an entry" {
   expect values(shifts().sweep(3, 0, each(:clockwise, :counterclockwise))) == []
 }
 
+test "gaps run from key to key, and each has a free part" {
+  map = shifts()
+  expect map.gaps() == [
+    Arc { start: 9, end: 18, length: 9 },
+    Arc { start: 18, end: 22, length: 4 },
+    Arc { start: 22, end: 9, length: 11 },
+  ]
+
+  expect map.free_part(each(9, 11, 17)) == FreePart { start: 12, count: 6 }
+  expect map.free_part(18) == FreePart { start: 19, count: 3 }
+  expect map.free_part(22) == FreePart { start: 6, count: 3 }
+}
+
+test "a gap with no free position has them start at its end, and an empty map has no gap" {
+  var map = shifts()
+  map.book(6, 3, "morning")
+  expect map.free_part(22) == FreePart { start: 6, count: 0 }
+  expect CircleMap<Text>.new(24).free_part(0) is none
+}
+
+test "the widest gap has the most free positions, and the covering arc leaves those out" {
+  map = shifts()
+  expect map.widest_gap() == Arc { start: 9, end: 18, length: 9 }
+  expect map.covering_arc() == Arc { start: 18, end: 11, length: 17 }
+}
+
+test "a tie for the widest gap goes by keys, even from partway through an entry" {
+  var map = CircleMap<Text>.new(12)
+  map.book(0, 4, "long")
+  map.book(7, 2, "short")
+  expect map.widest_gap(0)?.start == 0 and map.widest_gap(each(1, 3, 7))?.start == 7
+  expect map.widest_gap(8)?.start == 0
+}
+
 test "a mirrored entry's key is the image of its last position" {
   var map = shifts()
   map.mirror(0)
   expect describe_at(map, 6) == "call at 6 for 1" and describe_at(map, 13) == "day at 13 for 3"
   expect describe_at(map, 19) == "night at 19 for 8"
+  expect map.widest_gap() == Arc { start: 6, end: 13, length: 7 }
+  expect map.free_part(6) == FreePart { start: 7, count: 6 }
   map.rotate(5)
+  expect map.iter().map(entry => entry.key) == [0, 11, 18]
   expect describe_at(map, 11) == "call at 11 for 1" and describe_at(map, 18) == "day at 18 for 3"
   expect describe_at(map, 0) == "night at 0 for 8"
 }
@@ -98,6 +135,9 @@ test "one entry can cover the whole of the largest circle" {
   var map = CircleMap<Text>.new(period)
   map.book(-1, period, "always")
   expect map.get(12345) == "always"
+  expect map.gaps() == [Arc { start: period - 1, end: period - 1, length: period }]
+  expect map.free_part(-1) == FreePart { start: period - 1, count: 0 }
+  expect map.covering_arc() == Arc { start: period - 1, end: period - 2, length: period - 1 }
   map.mirror(0)
   expect map.at_or_next(0)?.key == 2
 }
