@@ -176,6 +176,38 @@ pub fn CircleMap.book(edit self, key: Int, width: Int, take value: V) fails Book
   @ring.insert(@frame.slots_of(Stretch { start: @wrap(key), width }), value)
 }
 
+// Returns the first key at which `book` would take this width, on going once round from `start`,
+// which is tried first. A booking runs clockwise from its key, whichever way the search goes.
+//
+// It steps over each entry that it passes. If there's no room it returns none at once.
+pub fn CircleMap.find_room(
+  self,
+  start: Int,
+  width: Int,
+  direction: Direction = :clockwise,
+) -> Int? {
+  claim if result is some(key) { 0 <= key < @period() and @has_room(key, width) }
+  claim every other: Int {
+    if @has_room(other, width) {
+      result is some(key) and @distance(start, key, direction) <= @distance(start, other, direction)
+    }
+  }
+
+  most_free = if @covering_arc() is some(arc) { @period() - 1 - arc.length } else { @period() }
+  if not (1 <= width <= most_free) { return none }
+
+  // Each pass moves to the first key that's clear of the entry in the way.
+  var key = @wrap(start)
+  while @first_clash(key, width) is some(taken) {
+    key = match direction {
+      :clockwise => @frame.circle.past(taken, :clockwise)
+      :counterclockwise => @frame.circle.advance(taken.start, width, :counterclockwise)
+    }
+  }
+
+  key
+}
+
 // Returns the stretch of the first entry that covers any of the `width` positions from `key`.
 fn CircleMap.first_clash(self, key: Int, width: Int) -> Stretch? {
   first = (try @at_or_next(key)).stretch()

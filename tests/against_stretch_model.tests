@@ -98,6 +98,18 @@ fn compare_gaps(map: CircleMap<Int>, model: StretchModel, key: Int) {
   expect widths + free == if map.is_empty() { 0 } else { model.period }
 }
 
+// The widths that matter most are those that just fit a gap, and those that just don't.
+fn compare_room(map: CircleMap<Int>, model: StretchModel, start: Int, width: Int) {
+  counts = model.gaps(start).map(gap => gap.free_count)
+  exact = [counts.first(), counts.last(), counts.max()].filter_map(count => count)
+  for tried in exact + exact.map(count => count + 1) + [width, 1, model.period] {
+    for direction in Direction.all {
+      expect map.find_room(start, tried, direction)
+        == model.find_room(start, tried, sign_of(direction))
+    }
+  }
+}
+
 fn run(period: Period, steps: [(Step, Int, Int)]) {
   var map = CircleMap<Int>.new(period), model = StretchModel { period }
   for (step, start, end) in steps {
@@ -105,6 +117,7 @@ fn run(period: Period, steps: [(Step, Int, Int)]) {
     compare_at(map, model, start)
     compare_between(map, model, start, end)
     compare_gaps(map, model, start)
+    compare_room(map, model, start, end)
   }
 
   // A drawn position is seldom at the edge of an entry on a large circle.
@@ -114,6 +127,7 @@ fn run(period: Period, steps: [(Step, Int, Int)]) {
         compare_at(map, model, key)
         compare_between(map, model, stored.key, key)
         compare_gaps(map, model, key)
+        compare_room(map, model, key, stored.width)
       }
     }
   }
@@ -121,17 +135,18 @@ fn run(period: Period, steps: [(Step, Int, Int)]) {
 
 type SmallPeriod = Int where 1 <= it <= 24
 
-test "a crowded circle agrees with the model" (period: SmallPeriod, steps: List<(Step, Int, Int)>) {
+// The model takes cubic time to find room at the edge of every entry.
+type Steps = List<(Step, Int, Int)> where it.size <= 48
+
+test "a crowded circle agrees with the model" (period: SmallPeriod, steps: Steps) {
   run(period, steps)
 }
 
-test "a circle of any size agrees with the model" (period: Period, steps: List<(Step, Int, Int)>) {
+test "a circle of any size agrees with the model" (period: Period, steps: Steps) {
   run(period, steps)
 }
 
-test "the largest circle agrees with the model" (steps: List<(Step, Int, Int)>) {
-  run(Int.max_value(), steps)
-}
+test "the largest circle agrees with the model" (steps: Steps) { run(Int.max_value(), steps) }
 
 // Each position is free, starts an entry or continues one, so the digits of `layout` in base 3
 // reach every way to book the circle, up to a rotation.
@@ -159,6 +174,27 @@ test "every small circle agrees with the model, however it's turned" {
         take_step(edit booked, edit booked_model, :book(start, width))
         compare_at(booked, booked_model, start + width - 1)
         compare_gaps(booked, booked_model, start)
+      }
+    }
+  }
+}
+
+fn can_book(map: CircleMap<Int>, key: Int, width: Int) -> Bool {
+  var trial = copy map
+  book(edit trial, key, width, 0) == :booked
+}
+
+test "on every small circle, the room that's offered is the first key that can be booked" {
+  period = each(1..=6)
+  var map = CircleMap<Int>.new(period), model = StretchModel { period }
+  book_layout(edit map, edit model, each(0..3.pow(period)))
+  if each(false, true) { map.mirror(1) }
+  for start in 0..period {
+    for direction in Direction.all {
+      keys = List.filled_by(period, steps => model.wrap(start + steps * sign_of(direction)))
+      for width in 0..=period + 1 {
+        expect map.find_room(start, width, direction)
+          == keys.first_where(key => can_book(map, key, width))
       }
     }
   }

@@ -72,6 +72,16 @@ pub fn StretchModel.book(edit self, key: Int, width: Int, value: Int) -> Outcome
   outcome
 }
 
+// A circle can be too large to try every key. But the first that fits is either `start` or one at
+// which the booking would touch an item.
+pub fn StretchModel.find_room(self, start: Int, width: Int, sign: Int) -> Int? {
+  after = @items.map(item => @wrap(i128(item.key) + item.width))
+  before = @items.map(item => @wrap(i128(item.key) - width))
+  (after + before + [@wrap(start)])
+    .filter(key => @outcome(key, width) == :booked)
+    .min_by(key => @distance(start, key, sign))
+}
+
 pub fn StretchModel.rotate(edit self, amount: Int) {
   @items = @items.map(item => Item { ..item, key: @wrap(i128(item.key) + amount) })
 }

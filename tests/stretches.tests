@@ -117,6 +117,19 @@ test "a tie for the widest gap goes by keys, even from partway through an entry"
   expect map.widest_gap(8)?.start == 0
 }
 
+test "room is found at the first key that fits, clockwise by default" {
+  map = shifts()
+  expect map.find_room(7, 2) == 7 and map.find_room(7, 3) == 12 and map.find_room(20, 3) == 6
+  expect map.find_room(13, 6) == 12  // This is almost a whole turn on.
+  expect map.find_room(8, 4, :counterclockwise) == 14
+  expect CircleMap<Text>.new(24).find_room(-1, 24) == 23
+}
+
+test "there's no room for a width that's too large or below 1" {
+  expect shifts().find_room(0, each(7, 0, Int.min_value(), Int.max_value())) is none
+  expect CircleMap<Text>.new(24).find_room(0, each(0, 25)) is none
+}
+
 test "a mirrored entry's key is the image of its last position" {
   var map = shifts()
   map.mirror(0)
@@ -125,7 +138,7 @@ test "a mirrored entry's key is the image of its last position" {
   expect map.widest_gap() == Arc { start: 6, end: 13, length: 7 }
   expect map.free_part(6) == FreePart { start: 7, count: 6 }
   map.rotate(5)
-  expect map.iter().map(entry => entry.key) == [0, 11, 18]
+  expect map.iter().map(entry => entry.key) == [0, 11, 18] and map.find_room(0, 4) == 12
   expect describe_at(map, 11) == "call at 11 for 1" and describe_at(map, 18) == "day at 18 for 3"
   expect describe_at(map, 0) == "night at 0 for 8"
 }
@@ -137,6 +150,7 @@ test "one entry can cover the whole of the largest circle" {
   expect map.get(12345) == "always"
   expect map.gaps() == [Arc { start: period - 1, end: period - 1, length: period }]
   expect map.free_part(-1) == FreePart { start: period - 1, count: 0 }
+    and map.find_room(0, 1) is none
   expect map.covering_arc() == Arc { start: period - 1, end: period - 2, length: period - 1 }
   map.mirror(0)
   expect map.at_or_next(0)?.key == 2
