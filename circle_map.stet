@@ -389,7 +389,7 @@ pub fn CircleMap.widest_gap(self, ties_from: Int = 0) -> Arc? {
 
   // If `ties_from` is partway through an entry, that entry's gap starts behind it and comes last.
   first = try @widest_by_last_position(ties_from)
-  is_behind = 0 < @distance(first.start, ties_from) < (try @find_stretch(first.start)).width
+  is_behind = 0 < @distance(first.start, ties_from) < first.length and @has(ties_from)
   if is_behind { @widest_by_last_position(first.end) } else { first }
 }
 
