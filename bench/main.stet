@@ -31,8 +31,14 @@ fn main() {
   time_each("nearest", keys, key => map.nearest(key)?.key else 0)
   time_each("sweep of about 100", keys, key => map.sweep(key, period / key_count * 100).count())
   time_each("widest_gap", keys, key => map.widest_gap(key)?.length else 0)
+  time_each("free_part", keys, key => map.free_part(key)?.count else 0)
+  time_each("find_room", keys, key => map.find_room(key, period / key_count) else 0)
 
   var stored = map.iter().map(entry => entry.key)
   rng.shuffle(edit stored)
   time_each("remove", stored, key => map.remove(key) else 0)
+  time_each("book", keys, key => {
+    map.book(key, 10, 1) catch _ { return 0 }
+    1
+  })
 }

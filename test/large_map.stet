@@ -1,11 +1,11 @@
 // Fills a map of half a million keys, turns and searches it once for each key, and empties it.
-// Then it makes one as large from a list of pairs.
+// Then it makes one as large from a list of pairs, and another from wide bookings.
 //
 // No claim limits a call's work, so this is what fails if one comes to visit every entry. That
 // would be some 10^11 visits, which take far longer than the time limit, while the whole run
 // otherwise takes a few seconds.
 
-import circle_map { Arc, CircleMap }
+import circle_map { Arc, CircleMap, FreePart }
 
 const key_count = 500_000
 const spacing = 1_000
@@ -43,6 +43,46 @@ fn make_from_pairs(count: Int) {
   for turn in 0..count {
     ensure(map.get(scattered_key(turn)) == count + turn, "each key has its last value")
   }
+}
+
+fn is_booked(edit map: CircleMap<Int>, key: Int, width: Int) -> Bool {
+  map.book(key, width, key) catch _ { return false }
+  true
+}
+
+// Each entry covers trillions of positions, and leaves just one free before the next.
+fn book_wide_entries(deadline: MonotonicTime) {
+  scale = Int.max_value() / period
+  width = spacing * scale - 1
+  var map = CircleMap<Int>.new(period * scale)
+  for turn in 0..key_count {
+    ensure(is_booked(edit map, scattered_key(turn) * scale, width), "each stretch is free")
+    ensure(Clock.monotonic() < deadline, "the bookings end in time")
+  }
+
+  for turn in 0..key_count {
+    key = scattered_key(turn) * scale
+    middle = key + width / 2
+    ensure(
+      map.get(middle) == key and map.arc(middle, key + width).count() == 1,
+      "an entry is found",
+    )
+    ensure(not is_booked(edit map, key + width, map.period()), "a whole period clashes")
+    ensure(
+      map.free_part(middle) == FreePart { start: key + width, count: 1 },
+      "one position is free",
+    )
+    ensure(map.widest_gap(middle)?.start == map.next(middle)?.key, "a tie goes to the next key")
+    ensure(map.find_room(middle, 1) == key + width, "the closest room is found")
+    ensure(map.find_room(middle, 2) is none, "there's no room for more")
+    ensure(Clock.monotonic() < deadline, "the searches among bookings end in time")
+  }
+
+  // The only room is then a whole turn away, past every other entry.
+  ensure(map.remove(width / 2) == 0, "a removal frees a whole entry")
+  ensure(map.find_room(1, width + 1) == map.period() - 1, "room is found far clockwise")
+  ensure(map.find_room(-2, width + 1, :counterclockwise) == 0, "room is found far the other way")
+  ensure(Clock.monotonic() < deadline, "the long searches for room end in time")
 }
 
 fn main() {
@@ -87,4 +127,6 @@ fn main() {
     make_from_pairs(key_count >> halvings)
     ensure(Clock.monotonic() < deadline, "the maps of pairs are made in time")
   }
+
+  book_wide_entries(Clock.monotonic() + time_limit)
 }
