@@ -21,14 +21,18 @@ pub fn Ring.new(circle: Circle) -> Ring<V> {
 pub fn Ring.update(edit self, slot: Int, change: fn(edit V)) -> Bool {
   require @slots.circle.has(slot)
 
-  @slots.update(slot, change)
+  is_found = @slots.update(slot, change)
+  proof same_stretches_keep_index(@gaps, old @slots, @slots)
+  is_found
 }
 
 pub fn Ring.put(edit self, slot: Int, take value: V) -> V? {
   require @slots.circle.has(slot)
 
   if @slots.find(slot).map(entry => stretch_of(entry)) is some(stretch) {
-    return @slots.put(stretch, value)
+    replaced = @slots.put(stretch, value)
+    proof same_stretches_keep_index(@gaps, old @slots, @slots)
+    return replaced
   }
 
   @insert(Stretch { start: slot, width: 1 }, value)
@@ -42,10 +46,12 @@ pub fn Ring.insert(edit self, stretch: Stretch, take value: V) {
   // The new entry splits a gap in two, unless it's the first.
   before = @slots.neighbor(stretch, :counterclockwise)
   after = @slots.neighbor(stretch, :clockwise)
+  proof index_has_whole_gap(@gaps, @slots, before, stretch, after)
   @gaps.remove(before, after)
   @gaps.add(before, stretch.start)
   @gaps.add(@slots.circle.edge(stretch, :clockwise), after)
   _ = @slots.put(stretch, value)
+  proof split_keeps_index(old @gaps, @gaps, old @slots, @slots, before, stretch, after)
 }
 
 pub fn Ring.remove(edit self, slot: Int) -> V? {
@@ -57,9 +63,11 @@ pub fn Ring.remove(edit self, slot: Int) -> V? {
   // The gaps on either side become one, unless that was the last entry.
   before = @slots.neighbor(stretch, :counterclockwise)
   after = @slots.neighbor(stretch, :clockwise)
+  proof index_has_split_gaps(@gaps, old @slots, @slots, before, stretch, after)
   @gaps.remove(before, stretch.start)
   @gaps.remove(@slots.circle.edge(stretch, :clockwise), after)
   if @slots.size() > 0 { @gaps.add(before, after) }
+  proof merge_keeps_index(old @gaps, @gaps, old @slots, @slots, before, stretch, after)
   removed
 }
 

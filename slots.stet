@@ -1,5 +1,7 @@
 // Values that each cover a stretch of numbered slots around a circle, and never overlap.
 
+part proofs/slots
+
 import sorted { Entry, Iter, SortedMap }
 import ./circle { Circle, Direction, Stretch }
 
@@ -14,12 +16,20 @@ pub fn stretch_of<V: Owned>(entry: Stored<V>) -> Stretch {
 
 pub type Slots<V: Owned> { pub readonly circle: Circle, bookings: SortedMap<Int, Booking<V>> }
   claim @bookings.is_valid()
+  claim every slot: Int {
+    if @bookings.has(slot) { @circle.has(slot) }
+  }
   claim every stretch: Stretch {
     if @has_stretch(stretch) { @circle.has_stretch(stretch) }
   }
   claim @has_no_overlap()
 
-pub fn Slots.new(circle: Circle) -> Slots<V> { Slots { circle, bookings: SortedMap.new() } }
+pub fn Slots.new(circle: Circle) -> Slots<V> {
+  claim result.circle == circle and result.size() == 0
+  claim every slot: Int { result.stretch_at(slot) is none }
+
+  Slots { circle, bookings: SortedMap.new() }
+}
 
 pub fn Slots.size(self) -> Size { @bookings.size }
 
@@ -27,12 +37,23 @@ pub fn Slots.size(self) -> Size { @bookings.size }
 pub fn Slots.find(self, slot: Int) -> read Stored<V>? {
   require @circle.has(slot)
 
+  claim if result is some(entry) {
+    @holds(entry)
+      and @stretch_at(slot) == stretch_of(entry)
+      and @circle.has_stretch(stretch_of(entry))
+  } else {
+    @stretch_at(slot) is none
+  }
+
   entry = try @next_start(slot, :counterclockwise)
+  proof if @stretch_at(slot) is some(stretch) { @are_apart(stretch, stretch_of(entry)) }
   if @circle.is_inside(slot, stretch_of(entry)) { entry } else { none }
 }
 
 pub fn Slots.get(self, slot: Int) -> read V? {
   require @circle.has(slot)
+
+  claim identical(result, @value_at(slot))
 
   (try @find(slot)).value.value
 }
@@ -40,9 +61,18 @@ pub fn Slots.get(self, slot: Int) -> read V? {
 pub fn Slots.update(edit self, slot: Int, change: fn(edit V)) -> Bool {
   require @circle.has(slot)
 
+  claim result == ((old self).stretch_at(slot) is not none) and @size() == (old self).size()
+  claim @circle == (old self).circle
+  claim every other: Int { @stretch_at(other) == (old self).stretch_at(other) }
+  claim every other: Int {
+    @stretch_at(other) == @stretch_at(slot)
+      or identical(@value_at(other), (old self).value_at(other))
+  }
+
   start = @find(slot)?.key else return false
   edit booking = @bookings.get(start) else return false
   change(edit booking.value)
+  prove every stretch: Stretch { @has_stretch(stretch) == (old self).has_stretch(stretch) }
   true
 }
 
@@ -50,23 +80,50 @@ pub fn Slots.update(edit self, slot: Int, change: fn(edit V)) -> Bool {
 pub fn Slots.put(edit self, stretch: Stretch, take value: V) -> V? {
   proved require @has_stretch(stretch) or @is_free(stretch)
 
-  replaced = try @bookings.put(stretch.start, Booking { width: stretch.width, value })
-  take replaced.value
+  claim identical(result, (old self).value_at(stretch.start))
+  claim @size() == (old self).size() + if result is none { 1 } else { 0 }
+  claim @differs_only_in(old self, stretch)
+  claim every slot in 0..@circle.period {
+    if @circle.covers(stretch, slot) {
+      @stretch_at(slot) == stretch and identical(@value_at(slot), some(old value))
+    }
+  }
+
+  proof @can_hold(stretch)
+  replaced = @bookings.put(stretch.start, Booking { width: stretch.width, value })
+  prove every other: Stretch {
+    @has_stretch(other) == (other == stretch or (old self).has_stretch(other))
+  }
+
+  booking = try take replaced
+  take booking.value
 }
 
 pub fn Slots.remove(edit self, stretch: Stretch) -> V? {
   proved require @has_stretch(stretch)
 
-  removed = try @bookings.remove(stretch.start)
-  take removed.value
+  claim identical(result, (old self).value_at(stretch.start)) and @size() == (old self).size() - 1
+  claim @differs_only_in(old self, stretch) and @is_free(stretch)
+
+  removed = @bookings.remove(stretch.start)
+  prove every other: Stretch {
+    @has_stretch(other) == (other != stretch and (old self).has_stretch(other))
+  }
+
+  booking = try take removed
+  take booking.value
 }
 
 // Returns the first covered slot past a free stretch. If there's none, it's the slot at which a
 // whole turn comes back to that stretch.
 pub fn Slots.neighbor(self, free: Stretch, direction: Direction) -> Int {
   require @circle.has_stretch(free)
+  proved require @is_free(free)
+
+  claim @is_neighbor(free, direction, result)
 
   met = @next_start(free.start, direction).map(entry => stretch_of(entry)) else free
+  proof if @size() > 0 { @first_start_is_met_first(free.start, direction, met) }
   @circle.edge(met, direction.opposite())
 }
 
@@ -74,10 +131,16 @@ pub fn Slots.neighbor(self, free: Stretch, direction: Direction) -> Int {
 pub fn Slots.seek(self, slot: Int, direction: Direction) -> read Stored<V>? {
   require @circle.has(slot)
 
-  match direction {
-    :clockwise => @find(slot) else @next_start(slot, direction)
-    :counterclockwise => @next_start(slot, direction)
+  claim (result is none) == (@size() == 0)
+  claim if result is some(entry) {
+    @holds(entry) and @is_met_first(slot, direction, stretch_of(entry))
   }
+
+  // Going counterclockwise, an entry that covers the slot also has the first start.
+  if direction == :clockwise and @find(slot) is some(entry) { return entry }
+  entry = try @next_start(slot, direction)
+  proof @first_start_is_met_first(slot, direction, stretch_of(entry))
+  entry
 }
 
 // Returns the entry that starts at `slot`, or else the one whose start is met first.
@@ -126,7 +189,17 @@ pub fn Slots.walk(self, start: Int, count: Int, direction: Direction) -> Walk<V>
   end = if direction == :clockwise { start } else { @circle.advance(start, count - 1, direction) }
   new_end = @find(end)?.key else end
   added = min(@circle.distance(new_end, end, :clockwise), @circle.period - count)
-  @walk_starts(if direction == :clockwise { new_end } else { start }, count + added, direction)
+  origin = if direction == :clockwise { new_end } else { start }
+  walk = @walk_starts(origin, count + added, direction)
+  proof @lengthened_arc_has_the_starts(
+    walk.remaining(),
+    start,
+    count,
+    direction,
+    origin,
+    count + added,
+  )
+  walk
 }
 
 // Returns the entries that start in the `count` slots that begin at `start`.
@@ -179,9 +252,50 @@ pub spec fn Slots.has_stretch(self, stretch: Stretch) -> Bool {
 pub spec fn Slots.stretch_at(self, slot: Int) -> Stretch? {
   opaque
 
+  claim if result is some(stretch) {
+    @has_stretch(stretch)
+      and @circle.has_stretch(stretch)
+      and @circle.has(slot)
+      and @circle.covers(stretch, slot)
+  }
+
+  claim every stretch: Stretch {
+    if @has_stretch(stretch) and @circle.has(slot) and @circle.covers(stretch, slot) {
+      result == stretch
+    }
+  }
+
+  claim result is none or @size() > 0
+
+  if not @circle.has(slot) { return none }
   @bookings.entries()
     .map(entry => stretch_of(entry))
     .first_where(stretch => @circle.covers(stretch, slot))
+}
+
+pub spec fn Slots.value_at(self, slot: Int) -> V? {
+  opaque
+
+  claim (result is none) == (@stretch_at(slot) is none)
+
+  (try @bookings.get((try @stretch_at(slot)).start)).value
+}
+
+pub spec fn Slots.differs_only_in(self, before: Slots<V>, stretch: Stretch) -> Bool {
+  @circle == before.circle and every slot in 0..@circle.period {
+    @circle.covers(stretch, slot)
+      or (@stretch_at(slot) == before.stretch_at(slot)
+        and identical(@value_at(slot), before.value_at(slot)))
+  }
+}
+
+// Whether no covered slot is met before `stretch`, on going round from `start`.
+pub spec fn Slots.is_met_first(self, start: Int, direction: Direction, stretch: Stretch) -> Bool {
+  every other in 0..@circle.period {
+    if @stretch_at(other) is not none {
+      @circle.reach(start, stretch, direction) <= @circle.distance(start, other, direction)
+    }
+  }
 }
 
 pub spec fn Slots.is_free(self, stretch: Stretch) -> Bool {
@@ -199,6 +313,19 @@ pub spec fn Slots.are_neighbors(self, start: Int, end: Int, direction: Direction
         @circle.stride(start, end, direction) <= @circle.stride(start, other, direction)
       }
     }
+}
+
+// Whether `slot` is what `neighbor` says that it returns.
+pub spec fn Slots.is_neighbor(self, free: Stretch, direction: Direction, slot: Int) -> Bool {
+  if @size() == 0 {
+    return slot == if direction == :clockwise { free.start } else { @circle.last(free) }
+  }
+
+  @is_edge(slot, direction.opposite()) and every other in 0..@circle.period {
+    if @stretch_at(other) is not none {
+      @circle.stride(free.start, slot, direction) <= @circle.stride(free.start, other, direction)
+    }
+  }
 }
 
 pub spec fn Slots.is_edge(self, slot: Int, direction: Direction) -> Bool {
@@ -221,7 +348,7 @@ spec fn Slots.has_no_overlap(self) -> Bool {
 }
 
 // Whether no entry starts before `found`, on going round from `start`.
-pub spec fn Slots.is_first_from(self, start: Int, direction: Direction, found: Int) -> Bool {
+spec fn Slots.is_first_from(self, start: Int, direction: Direction, found: Int) -> Bool {
   every other: Int {
     if @bookings.has(other) {
       @circle.distance(start, found, direction) <= @circle.distance(start, other, direction)

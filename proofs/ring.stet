@@ -2,13 +2,287 @@
 
 part of ring
 
+// Whether a stretch is free, and its neighbors are `before` and `after`.
+spec fn is_between<V: Owned>(slots: Slots<V>, before: Int, stretch: Stretch, after: Int) -> Bool {
+  slots.is_free(stretch)
+    and slots.is_neighbor(stretch, :counterclockwise, before)
+    and slots.is_neighbor(stretch, :clockwise, after)
+}
+
+// Whether `more` has the stretches of `fewer`, and also `stretch`.
+spec fn is_inserted<V: Owned>(fewer: Slots<V>, more: Slots<V>, stretch: Stretch) -> Bool {
+  more.circle == fewer.circle and every slot in 0..fewer.circle.period {
+    more.stretch_at(slot)
+      == if fewer.circle.covers(stretch, slot) { some(stretch) } else { fewer.stretch_at(slot) }
+  }
+}
+
+proof fn same_stretches_keep_index<V: Owned>(gaps: GapIndex, was: Slots<V>, now: Slots<V>) {
+  require is_index_of(gaps, was), now.circle == was.circle
+  require every slot in 0..was.circle.period { now.stretch_at(slot) == was.stretch_at(slot) }
+
+  claim is_index_of(gaps, now)
+
+  prove every a: Int {
+    every b: Int { gaps.has(a, b) == now.are_neighbors(a, b, :clockwise) }
+  } by {
+    index_at(gaps, was, a, b)
+  }
+}
+
+proof fn index_at<V: Owned>(gaps: GapIndex, slots: Slots<V>, start: Int, end: Int) {
+  require is_index_of(gaps, slots)
+
+  claim gaps.has(start, end) == slots.are_neighbors(start, end, :clockwise)
+
+  unfold is_index_of(gaps, slots)
+}
+
+// No covered slot is between the neighbors of a free stretch.
+proof fn neighbors_are_adjacent<V: Owned>(
+  slots: Slots<V>,
+  before: Int,
+  stretch: Stretch,
+  after: Int,
+) {
+  require is_between(slots, before, stretch, after)
+
+  claim slots.are_neighbors(before, after, :clockwise) == (slots.size() > 0)
+
+  if slots.size() > 0 {
+    prove every other in 0..slots.circle.period {
+      if slots.stretch_at(other) is not none {
+        slots.circle.stride(before, after, :clockwise)
+          <= slots.circle.stride(before, other, :clockwise)
+      }
+    }
+  }
+}
+
+proof fn new_stretch_has_neighbors<V: Owned>(
+  fewer: Slots<V>,
+  more: Slots<V>,
+  before: Int,
+  stretch: Stretch,
+  after: Int,
+) {
+  require is_between(fewer, before, stretch, after), is_inserted(fewer, more, stretch)
+
+  spec circle = fewer.circle
+  spec last = circle.last(stretch)
+
+  claim more.are_neighbors(before, stretch.start, :clockwise)
+  claim more.are_neighbors(last, after, :clockwise)
+
+  prove more.stretch_at(stretch.start) == stretch and more.stretch_at(last) == stretch
+  prove more.is_edge(before, :clockwise) and more.is_edge(after, :counterclockwise)
+  prove every other in 0..circle.period {
+    if more.stretch_at(other) is not none {
+      circle.stride(before, stretch.start, :clockwise) <= circle.stride(before, other, :clockwise)
+    }
+  }
+
+  prove every other in 0..circle.period {
+    if more.stretch_at(other) is not none {
+      circle.stride(last, after, :clockwise) <= circle.stride(last, other, :clockwise)
+    }
+  }
+}
+
+// Only the gap that starts at `before` has the new stretch in it.
+proof fn other_neighbors_stay<V: Owned>(
+  fewer: Slots<V>,
+  more: Slots<V>,
+  before: Int,
+  stretch: Stretch,
+  after: Int,
+  start: Int,
+  end: Int,
+) {
+  require is_between(fewer, before, stretch, after), is_inserted(fewer, more, stretch)
+  require start != before, start != fewer.circle.last(stretch)
+
+  spec circle = fewer.circle
+
+  claim more.are_neighbors(start, end, :clockwise) == fewer.are_neighbors(start, end, :clockwise)
+
+  prove more.is_edge(start, :clockwise) == fewer.is_edge(start, :clockwise)
+  if fewer.is_edge(start, :clockwise) {
+    prove fewer.stretch_at(before) is not none and more.stretch_at(before) is not none
+    prove not circle.covers(stretch, start) and not circle.covers(stretch, before)
+    prove every other in 0..circle.period {
+      if circle.covers(stretch, other) {
+        circle.stride(start, before, :clockwise) < circle.stride(start, other, :clockwise)
+      }
+    }
+
+    if more.are_neighbors(start, end, :clockwise) { prove not circle.covers(stretch, end) }
+  }
+}
+
+// The only neighbors that change are those on either side of `stretch`.
+proof fn neighbors_change_at_stretch<V: Owned>(
+  fewer: Slots<V>,
+  more: Slots<V>,
+  before: Int,
+  stretch: Stretch,
+  after: Int,
+  start: Int,
+  end: Int,
+) {
+  require is_between(fewer, before, stretch, after), is_inserted(fewer, more, stretch)
+
+  spec last = fewer.circle.last(stretch)
+  spec in_fewer = fewer.are_neighbors(start, end, :clockwise)
+  spec in_more = more.are_neighbors(start, end, :clockwise)
+
+  claim if start == last { in_more == (end == after) and not in_fewer }
+  claim if start == before and start != last {
+    in_more == (end == stretch.start) and in_fewer == (end == after)
+  }
+
+  claim if start != last and start != before { in_more == in_fewer }
+
+  if start != last and start != before {
+    other_neighbors_stay(fewer, more, before, stretch, after, start, end)
+  } else {
+    prove fewer.stretch_at(last) is none
+    neighbors_are_adjacent(fewer, before, stretch, after)
+    new_stretch_has_neighbors(fewer, more, before, stretch, after)
+  }
+}
+
+proof fn index_has_whole_gap<V: Owned>(
+  gaps: GapIndex,
+  slots: Slots<V>,
+  before: Int,
+  stretch: Stretch,
+  after: Int,
+) {
+  require is_index_of(gaps, slots), is_between(slots, before, stretch, after)
+
+  spec last = slots.circle.last(stretch)
+
+  claim gaps.has(before, after) == (slots.size() > 0) and (before != last) == (slots.size() > 0)
+  claim not gaps.has(before, stretch.start) and not gaps.has(last, after)
+
+  prove slots.stretch_at(last) is none and slots.stretch_at(stretch.start) is none
+  neighbors_are_adjacent(slots, before, stretch, after)
+  index_at(gaps, slots, before, after)
+  index_at(gaps, slots, before, stretch.start)
+  index_at(gaps, slots, last, after)
+}
+
+proof fn index_has_split_gaps<V: Owned>(
+  gaps: GapIndex,
+  more: Slots<V>,
+  fewer: Slots<V>,
+  before: Int,
+  stretch: Stretch,
+  after: Int,
+) {
+  require is_index_of(gaps, more)
+  require is_between(fewer, before, stretch, after), is_inserted(fewer, more, stretch)
+
+  spec last = fewer.circle.last(stretch)
+
+  claim gaps.has(before, stretch.start) and gaps.has(last, after)
+  claim (before != last) == (fewer.size() > 0)
+    and (fewer.size() == 0 or not gaps.has(before, after))
+
+  prove fewer.stretch_at(last) is none and fewer.stretch_at(stretch.start) is none
+  new_stretch_has_neighbors(fewer, more, before, stretch, after)
+  index_at(gaps, more, before, after)
+  index_at(gaps, more, before, stretch.start)
+  index_at(gaps, more, last, after)
+}
+
+proof fn split_keeps_index<V: Owned>(
+  was: GapIndex,
+  now: GapIndex,
+  fewer: Slots<V>,
+  more: Slots<V>,
+  before: Int,
+  stretch: Stretch,
+  after: Int,
+) {
+  require is_index_of(was, fewer)
+  require is_between(fewer, before, stretch, after), is_inserted(fewer, more, stretch)
+  require every a: Int {
+    every b: Int {
+      now.has(a, b)
+        == ((was.has(a, b) and not (a == before and b == after))
+          or (a == before and b == stretch.start)
+          or (a == fewer.circle.last(stretch) and b == after))
+    }
+  }
+
+  claim is_index_of(now, more)
+
+  // The index changed for just the pairs whose being neighbors did.
+  prove every a: Int {
+    every b: Int { now.has(a, b) == more.are_neighbors(a, b, :clockwise) }
+  } by {
+    index_has_whole_gap(was, fewer, before, stretch, after)
+    index_at(was, fewer, a, b)
+    neighbors_change_at_stretch(fewer, more, before, stretch, after, a, b)
+  }
+}
+
+proof fn merge_keeps_index<V: Owned>(
+  was: GapIndex,
+  now: GapIndex,
+  more: Slots<V>,
+  fewer: Slots<V>,
+  before: Int,
+  stretch: Stretch,
+  after: Int,
+) {
+  require is_index_of(was, more)
+  require is_between(fewer, before, stretch, after), is_inserted(fewer, more, stretch)
+  require every a: Int {
+    every b: Int {
+      now.has(a, b)
+        == ((was.has(a, b) or (a == before and b == after))
+          and not (a == before and b == stretch.start)
+          and not (a == fewer.circle.last(stretch) and b == after))
+    }
+  }
+
+  claim is_index_of(now, fewer)
+
+  prove every a: Int {
+    every b: Int { now.has(a, b) == fewer.are_neighbors(a, b, :clockwise) }
+  } by {
+    index_has_split_gaps(was, more, fewer, before, stretch, after)
+    index_at(was, more, a, b)
+    neighbors_change_at_stretch(fewer, more, before, stretch, after, a, b)
+  }
+}
+
 // The index has the gap between two slots exactly when they're neighbors, going either way.
 pub proof fn Ring.index_has_neighbors(self, start: Int, end: Int, direction: Direction) {
   claim @gaps.has_along(start, end, direction) == @slots.are_neighbors(start, end, direction)
+
+  index_at(@gaps, @slots, start, end)
+  index_at(@gaps, @slots, end, start)
 }
 
 pub proof fn Ring.has_gap_unless_empty(self) {
   claim @slots.size() == 0 or any start: Int {
     any end: Int { @gaps.has(start, end) }
+  }
+
+  if @slots.seek(0, :clockwise) is some(entry) {
+    spec last = @slots.circle.last(stretch_of(entry))
+    spec past = @slots.circle.past(stretch_of(entry), :clockwise)
+    prove @slots.is_edge(last, :clockwise)
+    if @slots.seek(past, :clockwise) is some(next) {
+      prove @slots.is_edge(next.key, :counterclockwise)
+      prove @slots.circle.reach(past, stretch_of(next), :clockwise)
+        == @slots.circle.distance(past, next.key, :clockwise)
+      prove @slots.are_neighbors(last, next.key, :clockwise)
+      @index_has_neighbors(last, next.key, :clockwise)
+    }
   }
 }

@@ -1,0 +1,167 @@
+// What follows from there being no overlap: that entries are met in the order of their starts.
+
+part of slots
+
+proof fn Slots.are_apart(self, a: Stretch, b: Stretch) {
+  require @has_stretch(a), @has_stretch(b)
+
+  claim @circle.has_stretch(a) and @circle.has_stretch(b)
+  claim a.width <= @circle.stride(a.start, b.start, :clockwise)
+  claim b.width <= @circle.stride(b.start, a.start, :clockwise)
+  claim a == b or a.start != b.start
+
+  unfold @has_no_overlap()
+}
+
+// A stretch that's stored or free overlaps no other.
+proof fn Slots.can_hold(self, stretch: Stretch) {
+  require @has_stretch(stretch) or @is_free(stretch)
+
+  claim every other: Stretch {
+    if @has_stretch(other) {
+      stretch.width <= @circle.stride(stretch.start, other.start, :clockwise)
+        and other.width <= @circle.stride(other.start, stretch.start, :clockwise)
+        and (other == stretch or other.start != stretch.start)
+    }
+  } by {
+    prove @stretch_at(other.start) == other
+    if @has_stretch(stretch) {
+      @are_apart(stretch, other)
+    } else {
+      prove @stretch_at(stretch.start) is none
+    }
+  }
+}
+
+proof fn Slots.first_start_is_met_first(self, slot: Int, direction: Direction, found: Stretch) {
+  require @circle.has(slot), @has_stretch(found), @is_first_from(slot, direction, found.start)
+  require direction == :counterclockwise or @stretch_at(slot) is none
+
+  claim every other in 0..@circle.period {
+    if @stretch_at(other) is not none {
+      @circle.reach(slot, found, direction) <= @circle.distance(slot, other, direction)
+    }
+  } by {
+    if @stretch_at(other) is some(stretch) {
+      @are_apart(stretch, found)
+      prove @circle.distance(slot, found.start, direction)
+        <= @circle.distance(slot, stretch.start, direction)
+      prove direction == :counterclockwise or not @circle.covers(stretch, slot)
+    }
+  }
+}
+
+// Whether `origin` and `length` give the arc that `walk` makes of `start` and `count`.
+spec fn Slots.is_lengthened(
+  self,
+  start: Int,
+  count: Int,
+  direction: Direction,
+  origin: Int,
+  length: Int,
+) -> Bool {
+  if not (@circle.has(start) and 1 <= count <= @circle.period) { return false }
+  end = if direction == :clockwise { start } else { @circle.advance(start, count - 1, direction) }
+  new_end = @stretch_at(end)?.start else end
+  origin == (if direction == :clockwise { new_end } else { start })
+    and length == min(count + @circle.distance(new_end, end, :clockwise), @circle.period)
+}
+
+proof fn Slots.is_reached_if_start_is(
+  self,
+  start: Int,
+  count: Int,
+  direction: Direction,
+  origin: Int,
+  length: Int,
+  stretch: Stretch,
+) {
+  require @is_lengthened(start, count, direction, origin, length), @has_stretch(stretch)
+
+  claim (@circle.reach(start, stretch, direction) < count)
+    == (@circle.distance(origin, stretch.start, direction) < length)
+
+  spec end = if direction == :clockwise {
+    start
+  } else {
+    @circle.advance(start, count - 1, direction)
+  }
+
+  if @stretch_at(end) is some(outer) {
+    @are_apart(outer, stretch)
+  } else {
+    prove not @circle.covers(stretch, end)
+  }
+}
+
+proof fn Slots.is_reached_in_order(
+  self,
+  start: Int,
+  count: Int,
+  direction: Direction,
+  origin: Int,
+  length: Int,
+  a: Stretch,
+  b: Stretch,
+) {
+  require @is_lengthened(start, count, direction, origin, length), @has_stretch(a), @has_stretch(b)
+  require @circle.distance(origin, a.start, direction)
+    < @circle.distance(origin, b.start, direction)
+
+  claim @circle.reach(start, a, direction) < @circle.reach(start, b, direction)
+
+  @are_apart(a, b)
+  if @stretch_at(start) is some(outer) {
+    @are_apart(outer, a)
+    @are_apart(outer, b)
+  } else {
+    prove not @circle.covers(a, start) and not @circle.covers(b, start)
+  }
+}
+
+proof fn Slots.lengthened_arc_has_the_starts(
+  self,
+  entries: [Stored<V>],
+  start: Int,
+  count: Int,
+  direction: Direction,
+  origin: Int,
+  length: Int,
+) {
+  require @is_lengthened(start, count, direction, origin, length)
+  require @is_sweep_of_starts(entries, origin, length, direction)
+
+  claim @is_sweep(entries, start, count, direction)
+
+  prove every entry in entries { @has_stretch(stretch_of(entry)) }
+  prove every entry in entries { @circle.reach(start, stretch_of(entry), direction) < count } by {
+    @is_reached_if_start_is(start, count, direction, origin, length, stretch_of(entry))
+  }
+
+  prove every stretch: Stretch {
+    if @has_stretch(stretch) and @circle.reach(start, stretch, direction) < count {
+      any entry in entries { stretch_of(entry) == stretch }
+    }
+  } by {
+    @is_reached_if_start_is(start, count, direction, origin, length, stretch)
+    prove @bookings.has(stretch.start)
+    prove any entry in entries { entry.key == stretch.start }
+  }
+
+  prove every j in 0..entries.size {
+    every i in 0..j {
+      @circle.reach(start, stretch_of(entries[i]), direction)
+        < @circle.reach(start, stretch_of(entries[j]), direction)
+    }
+  } by {
+    @is_reached_in_order(
+      start,
+      count,
+      direction,
+      origin,
+      length,
+      stretch_of(entries[i]),
+      stretch_of(entries[j]),
+    )
+  }
+}
