@@ -9,7 +9,7 @@ pub module
 must only panic explicitly
 must terminate
 
-part proofs/circle_map
+part proofs/circle_map, proofs/gaps, proofs/room
 
 import ./circle { Circle }
 import ./frame { Frame }
@@ -124,6 +124,7 @@ pub fn CircleMap.separation(self, a: Int, b: Int) -> Distance {
 pub fn CircleMap.has(self, key: Int) -> Bool {
   claim result == (@get(key) is not none) and result == (@stretch_at(key) is not none)
 
+  proof @key_has_its_slot(key)
   @ring.slots.find(@frame.slot_of(key)) is not none
 }
 
@@ -139,7 +140,9 @@ pub fn CircleMap.update(edit self, key: Int, change: fn(edit V)) -> Bool {
   claim @stretch_at(key) == (old self).stretch_at(key)
   claim @differs_only_at(old self, key)
 
-  @ring.update(@frame.slot_of(key), change)
+  is_found = @ring.update(@frame.slot_of(key), change)
+  proof @change_is_kept(old self, key)
+  is_found
 }
 
 // Replaces the value of the entry that covers `key`, which keeps its key and its width, and returns
@@ -150,7 +153,9 @@ pub fn CircleMap.put(edit self, key: Int, take value: V) -> V? {
   claim @size() == (old self).size() + if result is none { 1 } else { 0 }
   claim @differs_only_at(old self, key)
 
-  @ring.put(@frame.slot_of(key), value)
+  replaced = @ring.put(@frame.slot_of(key), value)
+  proof @change_is_kept(old self, key)
+  replaced
 }
 
 // Adds an entry that covers `width` positions, clockwise from `key`. It fails with `:bad_width`
@@ -173,7 +178,12 @@ pub fn CircleMap.book(edit self, key: Int, width: Int, take value: V) fails Book
 
   if not (1 <= width <= @period()) { fail :bad_width }
   if @first_clash(key, width) is some(taken) { fail :clash(taken.start) }
-  @ring.insert(@frame.slots_of(Stretch { start: @wrap(key), width }), value)
+  slots = @frame.slots_of(Stretch { start: @wrap(key), width })
+  proof @is_free_in_slots(slots)
+  @ring.insert(slots, value)
+  proof @changed_slots_are_kept(old self, slots)
+  proof @key_has_its_slot(key)
+  proof @frame.keeps_reach(key, slots, :clockwise)
 }
 
 // Returns the first key at which `book` would take this width, on going once round from `start`,
@@ -194,15 +204,22 @@ pub fn CircleMap.find_room(
   }
 
   most_free = if @covering_arc() is some(arc) { @period() - 1 - arc.length } else { @period() }
+  proof @room_is_outside_covering_arc(width)
   if not (1 <= width <= most_free) { return none }
 
   // Each pass moves to the first key that's clear of the entry in the way.
   var key = @wrap(start)
   while @first_clash(key, width) is some(taken) {
+    invariant 0 <= key < @period() and @has_no_room_before(start, key, width, direction)
+    decreases @period() - @distance(start, key, direction)
+
+    spec tried = key
     key = match direction {
       :clockwise => @frame.circle.past(taken, :clockwise)
       :counterclockwise => @frame.circle.advance(taken.start, width, :counterclockwise)
     }
+
+    proof @step_passes_no_room(start, tried, key, width, direction, taken)
   }
 
   key
@@ -210,7 +227,17 @@ pub fn CircleMap.find_room(
 
 // Returns the stretch of the first entry that covers any of the `width` positions from `key`.
 fn CircleMap.first_clash(self, key: Int, width: Int) -> Stretch? {
+  proved require 1 <= width <= @period()
+
+  claim (result is none) == @has_room(key, width)
+  claim if result is some(taken) {
+    @is_entry(taken)
+      and @is_first_from(key, taken, :clockwise)
+      and @reach(key, taken, :clockwise) < width
+  }
+
   first = (try @at_or_next(key)).stretch()
+  prove @has(key) or @has(first.start)
   if @distance_to(key, first, :clockwise) < width { first } else { none }
 }
 
@@ -224,7 +251,10 @@ pub fn CircleMap.remove(edit self, key: Int) -> V? {
   claim @size() == (old self).size() - if result is none { 0 } else { 1 }
   claim @differs_only_at(old self, key)
 
-  @ring.remove(@frame.slot_of(key))
+  removed = @ring.remove(@frame.slot_of(key))
+  proof @change_is_kept(old self, key)
+  proof @is_free_in_slots((old self).slots_for(key))
+  removed
 }
 
 // Returns the entry that covers `key`, or else the first that's met in a direction. It's none if
@@ -234,7 +264,10 @@ pub fn CircleMap.at_or_next(self, key: Int, direction: Direction = :clockwise) -
   claim if result is some(entry) { @holds(entry) }
   claim if result is some(entry) { @is_first_from(key, entry.stretch(), direction) }
 
-  entry_of(@frame, try @ring.slots.seek(@frame.slot_of(key), @frame.slot_direction(direction)))
+  found = try @ring.slots.seek(@frame.slot_of(key), @frame.slot_direction(direction))
+  proof @entry_is_held(found)
+  proof @first_slot_has_first_key(key, direction, stretch_of(found))
+  entry_of(@frame, found)
 }
 
 // Returns the first entry past `key` in a direction. It's none if the map is empty. An entry that
@@ -252,7 +285,9 @@ pub fn CircleMap.next(self, key: Int, direction: Direction = :clockwise) -> Entr
 
   first = try @at_or_next(key, direction)
   if @distance_to(key, first.stretch(), direction) > 0 { return first }
-  @at_or_next(@frame.circle.past(first.stretch(), direction), direction)
+  second = try @at_or_next(@frame.circle.past(first.stretch(), direction), direction)
+  proof @entry_is_passed_over(key, direction, first.stretch(), second.stretch())
+  second
 }
 
 // Returns the entry that covers the closest position to `key`, or the one clockwise of it if two
@@ -286,6 +321,8 @@ pub fn CircleMap.nearest(self, key: Int) -> Entry<V>? {
 
 fn CircleMap.distance_to(self, key: Int, stretch: Stretch, direction: Direction) -> Distance {
   require @frame.circle.has_stretch(stretch)
+
+  claim result == @reach(key, stretch, direction)
 
   @frame.circle.distance_to(@wrap(key), stretch, direction)
 }
@@ -349,6 +386,7 @@ pub fn CircleMap.gaps(self) -> List<Arc> {
 
   // A clockwise lap from 0 would begin with the highest key, if that entry crossed zero.
   keys = @iter(-1, :counterclockwise).map(entry => entry.key).reversed()
+  proof @lap_has_keys_in_order(@iter(-1, :counterclockwise).remaining(), keys)
   gaps = List.filled_by(keys.size, at => {
     start = keys[at]
     end = if at + 1 < keys.size { keys[at + 1] } else { keys[0] }
@@ -373,7 +411,9 @@ pub fn CircleMap.free_part(self, key: Int) -> FreePart? {
   before = try @at_or_next(key, :counterclockwise)
   start = @frame.circle.past(before.stretch(), :clockwise)
   after = try @at_or_next(start)
-  FreePart { start, count: @distance(start, after.key) }
+  free = FreePart { start, count: @distance(start, after.key) }
+  proof @free_part_is_between(key, before.stretch(), after.stretch(), free)
+  free
 }
 
 // Returns the gap with the most free positions, or none if the map is empty. Of those that tie,
@@ -390,21 +430,38 @@ pub fn CircleMap.widest_gap(self, ties_from: Int = 0) -> Arc? {
   // If `ties_from` is partway through an entry, that entry's gap starts behind it and comes last.
   first = try @widest_by_last_position(ties_from)
   is_behind = 0 < @distance(first.start, ties_from) < first.length and @has(ties_from)
+  proof @tie_goes_by_keys(first, ties_from)
   if is_behind { @widest_by_last_position(first.end) } else { first }
 }
 
 // Returns the widest gap as the index has it. Of those that tie, that's the one after the first
 // entry whose last position is at `origin` or clockwise of it.
 fn CircleMap.widest_by_last_position(self, origin: Int) -> Arc? {
+  claim (result is none) == @is_empty()
+  claim if result is some(widest) { @is_widest_by_last_position(widest, origin) }
+
+  proof @ring.has_gap_unless_empty()
   slots = try @ring.gaps.widest(@frame.slot_of(origin), @frame.slot_direction(:clockwise))
+  proof @indexed_gap_has_entries(slots.0, slots.1)
   start = (try @find_stretch(@frame.key_of(slots.0))).start
   end = @frame.key_of(slots.1)
-  Arc { start, end, length: @frame.circle.gap_length(start, end) }
+  widest = Arc { start, end, length: @frame.circle.gap_length(start, end) }
+  prove @is_between_keys(widest) and @slots_around(widest) == slots
+  proof @gap_is_indexed(widest)
+  prove every gap: Arc {
+    if @is_gap(gap) { @ends_first(widest, gap, origin) }
+  } by {
+    @gap_is_indexed(gap)
+    @order_is_kept(widest, gap, origin)
+  }
+
+  widest
 }
 
 fn CircleMap.find_stretch(self, key: Int) -> Stretch? {
   claim result == @stretch_at(key)
 
+  proof @key_has_its_slot(key)
   @frame.keys_of(stretch_of(try @ring.slots.find(@frame.slot_of(key))))
 }
 
@@ -450,6 +507,10 @@ pub fn CircleMap.covering_arc(self, ties_from: Int = 0) -> Arc? {
   }
 
   gap = try @widest_gap(ties_from)
+  proof @gap_begins_with_its_entry(gap)
+  proof @rest_holds_every_key(gap)
+  proof @no_shorter_arc_holds_every_key(@free_count(gap))
+  proof @no_tied_arc_ends_sooner(gap, ties_from)
   end = @frame.circle.edge(try @find_stretch(gap.start), :clockwise)
   Arc { start: gap.end, end, length: @distance(gap.end, end) }
 }
@@ -496,6 +557,12 @@ pub fn CircleMap.mirror(edit self, axis: Int = 0) {
           and (now.start - (2 * axis - @frame.circle.last(was))) % @period() == 0
       }
     }
+  } by {
+    @key_has_its_slot(moved)
+    (old self).key_has_its_slot(key)
+    if @ring.slots.stretch_at(@frame.slot_of(moved)) is some(slots) {
+      (old @frame).keys_end_at_edge(slots)
+    }
   }
 
   @frame = @frame.mirrored(axis)
@@ -505,9 +572,20 @@ pub fn CircleMap.mirror(edit self, axis: Int = 0) {
 
 // The positions of the entry that covers `key`.
 pub spec fn CircleMap.stretch_at(self, key: Int) -> Stretch? {
+  @stretch_on(@frame.circle.wrap(key))
+}
+
+spec fn CircleMap.stretch_on(self, position: Int) -> Stretch? {
   opaque
 
-  @frame.keys_of(try @ring.slots.stretch_at(@frame.slot_of(key)))
+  claim if result is some(stretch) {
+    @frame.circle.has_stretch(stretch)
+      and @frame.circle.has(position)
+      and @frame.circle.covers(stretch, position)
+  }
+
+  if not @frame.circle.has(position) { return none }
+  @frame.keys_of(try @ring.slots.stretch_at(@frame.slot_of(position)))
 }
 
 // The positions that a change at `key` acts on.
@@ -581,9 +659,7 @@ pub spec fn CircleMap.is_map_of(self, pairs: [(Int, V)]) -> Bool {
 }
 
 pub spec fn CircleMap.holds(self, entry: Entry<V>) -> Bool {
-  @stretch_at(entry.key) == entry.stretch()
-    and @get(entry.key) is some(value)
-    and identical(value, entry.value)
+  @is_entry(entry.stretch()) and @get(entry.key) is some(value) and identical(value, entry.value)
 }
 
 // The entries that an iterator has yet to give, in order.
@@ -614,6 +690,11 @@ pub spec fn CircleMap.is_sweep(
           < @reach(start, entries[j].stretch(), direction)
       }
     }
+}
+
+// Whether some entry covers just this stretch.
+pub spec fn CircleMap.is_entry(self, stretch: Stretch) -> Bool {
+  @stretch_at(stretch.start) == stretch
 }
 
 // Whether an entry starts at this position.

@@ -25,11 +25,15 @@ pub fn Frame.key_of(self, slot: Int) -> Int {
 pub fn Frame.slots_of(self, keys: Stretch) -> Stretch {
   require @circle.has_stretch(keys)
 
+  claim @circle.has_stretch(result) and @keys_of(result) == keys
+
   Stretch { start: @slot_of(@circle.edge(keys, @ascending.opposite())), width: keys.width }
 }
 
 pub fn Frame.keys_of(self, slots: Stretch) -> Stretch {
   require @circle.has_stretch(slots)
+
+  claim @circle.has_stretch(result) and result.width == slots.width
 
   Stretch { start: @key_of(@circle.edge(slots, @ascending.opposite())), width: slots.width }
 }
@@ -66,6 +70,12 @@ pub fn Frame.mirrored(self, axis: Int) -> Frame {
     @circle.wraps_to_mirror(key, axis, moved)
   }
 
+  claim every slot in 0..@circle.period {
+    @circle.is_same(result.key_of(slot), 2 * axis - @key_of(slot))
+  } by {
+    @circle.sum_is_mirror(@key_of(slot), axis, result.key_of(slot))
+  }
+
   // The new key 0 is the old key 2 * axis.
   zero = @circle.advance(@slot_of(axis), @circle.wrap(axis), @ascending)
   Frame { circle: @circle, zero, ascending: @ascending.opposite() }
@@ -75,4 +85,28 @@ pub fn Frame.mirrored(self, axis: Int) -> Frame {
 pub proof fn Frame.keeps_distance(self, start: Int, end: Int, direction: Direction) {
   claim @circle.distance(@slot_of(start), @slot_of(end), @slot_direction(direction))
     == @circle.distance(@circle.wrap(start), @circle.wrap(end), direction)
+}
+
+// A key is as far from a stretch as its slot is, and is at the same end of it.
+pub proof fn Frame.keeps_reach(self, key: Int, slots: Stretch, direction: Direction) {
+  require @circle.has_stretch(slots)
+
+  spec keys = @keys_of(slots)
+
+  claim @circle.covers(keys, @circle.wrap(key)) == @circle.covers(slots, @slot_of(key))
+  claim @circle.reach(@circle.wrap(key), keys, direction)
+    == @circle.reach(@slot_of(key), slots, @slot_direction(direction))
+  claim (@circle.wrap(key) == @circle.edge(keys, direction))
+    == (@slot_of(key) == @circle.edge(slots, @slot_direction(direction)))
+}
+
+pub proof fn Frame.keeps_stride(self, start: Int, end: Int) {
+  claim @circle.stride(@slot_of(start), @slot_of(end), @slot_direction(:clockwise))
+    == @circle.stride(@circle.wrap(start), @circle.wrap(end), :clockwise)
+}
+
+pub proof fn Frame.keys_end_at_edge(self, slots: Stretch) {
+  require @circle.has_stretch(slots)
+
+  claim @circle.last(@keys_of(slots)) == @key_of(@circle.edge(slots, @ascending))
 }

@@ -29,6 +29,13 @@ pub fn Ring.update(edit self, slot: Int, change: fn(edit V)) -> Bool {
 pub fn Ring.put(edit self, slot: Int, take value: V) -> V? {
   require @slots.circle.has(slot)
 
+  spec changed = (old @slots).stretch_at(slot) else Stretch { start: slot, width: 1 }
+
+  claim identical(result, (old @slots).value_at(slot))
+  claim @slots.stretch_at(slot) == changed and identical(@slots.value_at(slot), some(old value))
+  claim @slots.size() == (old @slots).size() + if result is none { 1 } else { 0 }
+  claim @slots.differs_only_in(old @slots, changed)
+
   if @slots.find(slot).map(entry => stretch_of(entry)) is some(stretch) {
     replaced = @slots.put(stretch, value)
     proof same_stretches_keep_index(@gaps, old @slots, @slots)
@@ -43,6 +50,9 @@ pub fn Ring.insert(edit self, stretch: Stretch, take value: V) {
   require @slots.circle.has_stretch(stretch)
   proved require @slots.is_free(stretch)
 
+  claim @slots.size() == (old @slots).size() + 1 and @slots.differs_only_in(old @slots, stretch)
+  claim @slots.is_filled(stretch, old value)
+
   // The new entry splits a gap in two, unless it's the first.
   before = @slots.neighbor(stretch, :counterclockwise)
   after = @slots.neighbor(stretch, :clockwise)
@@ -56,6 +66,12 @@ pub fn Ring.insert(edit self, stretch: Stretch, take value: V) {
 
 pub fn Ring.remove(edit self, slot: Int) -> V? {
   require @slots.circle.has(slot)
+
+  spec changed = (old @slots).stretch_at(slot) else Stretch { start: slot, width: 1 }
+
+  claim identical(result, (old @slots).value_at(slot))
+  claim @slots.size() == (old @slots).size() - if result is none { 0 } else { 1 }
+  claim @slots.differs_only_in(old @slots, changed) and @slots.is_free(changed)
 
   stretch = stretch_of(try @slots.find(slot))
   removed = @slots.remove(stretch)

@@ -83,11 +83,7 @@ pub fn Slots.put(edit self, stretch: Stretch, take value: V) -> V? {
   claim identical(result, (old self).value_at(stretch.start))
   claim @size() == (old self).size() + if result is none { 1 } else { 0 }
   claim @differs_only_in(old self, stretch)
-  claim every slot in 0..@circle.period {
-    if @circle.covers(stretch, slot) {
-      @stretch_at(slot) == stretch and identical(@value_at(slot), some(old value))
-    }
-  }
+  claim @is_filled(stretch, old value)
 
   proof @can_hold(stretch)
   replaced = @bookings.put(stretch.start, Booking { width: stretch.width, value })
@@ -294,6 +290,14 @@ pub spec fn Slots.is_met_first(self, start: Int, direction: Direction, stretch: 
   every other in 0..@circle.period {
     if @stretch_at(other) is not none {
       @circle.reach(start, stretch, direction) <= @circle.distance(start, other, direction)
+    }
+  }
+}
+
+pub spec fn Slots.is_filled(self, stretch: Stretch, value: V) -> Bool {
+  every slot in 0..@circle.period {
+    if @circle.covers(stretch, slot) {
+      @stretch_at(slot) == stretch and identical(@value_at(slot), some(value))
     }
   }
 }

@@ -37,3 +37,37 @@ pub proof fn Circle.wraps_to_mirror(self, key: Int, axis: Int, moved: Int) {
   @sum_is_advance(moved, key)
   @same_is_transitive(moved + key, axis + axis, twice)
 }
+
+// Two positions that add up to twice the axis are mirror images.
+pub proof fn Circle.sum_is_mirror(self, key: Int, axis: Int, moved: Int) {
+  require @has(key), @has(moved)
+  require @advance(moved, key, :clockwise) == @advance(@wrap(axis), @wrap(axis), :clockwise)
+
+  claim @is_same(moved, 2 * axis - key)
+
+  spec twice = @advance(moved, key, :clockwise)
+  @sum_is_advance(axis, axis)
+  prove @is_same(twice, axis + axis) and @is_same(moved + key, twice)
+  @same_is_transitive(moved + key, twice, axis + axis)
+}
+
+pub proof fn Circle.reach_is_least(
+  self,
+  start: Int,
+  stretch: Stretch,
+  direction: Direction,
+  position: Int,
+) {
+  require @has(start), @has(position), @has_stretch(stretch), @covers(stretch, position)
+
+  claim 0 <= @reach(start, stretch, direction) <= @distance(start, position, direction)
+}
+
+pub proof fn Circle.distance_after_advance(self, start: Int, steps: Int, end: Int) {
+  require @has(start), @has(end), 0 <= steps <= @distance(start, end, :clockwise)
+
+  spec past = @advance(start, steps, :clockwise)
+
+  claim @wrap(past) == past
+  claim @distance(past, end, :clockwise) == @distance(start, end, :clockwise) - steps
+}

@@ -2,10 +2,165 @@
 
 part of circle_map
 
+proof fn CircleMap.key_has_its_slot(self, key: Int) {
+  claim if @ring.slots.stretch_at(@frame.slot_of(key)) is some(slots) {
+    @stretch_at(key) == @frame.keys_of(slots)
+  } else {
+    @stretch_at(key) is none
+  }
+
+  unfold @stretch_on(@frame.circle.wrap(key))
+}
+
+// An entry has every position that it covers to itself.
+proof fn CircleMap.entry_has_its_positions(self, a: Int, b: Int) {
+  about @stretch_on(a), @stretch_on(b)
+
+  claim if @stretch_on(a) is some(stretch)
+      and @frame.circle.has(b)
+      and @frame.circle.covers(stretch, b) {
+    @stretch_on(b) == stretch
+  }
+
+  if @frame.circle.has(a)
+      and @frame.circle.has(b)
+      and @ring.slots.stretch_at(@frame.slot_of(a)) is some(slots) {
+    @frame.keeps_reach(b, slots, :clockwise)
+    @key_has_its_slot(a)
+    @key_has_its_slot(b)
+  }
+
+  @key_has_its_slot(a)
+}
+
 proof fn CircleMap.has_key_unless_empty(self) {
   claim (@size() == 0) == every key: Int { not @has(key) }
 
-  prove if @ring.slots.seek(0, :clockwise) is some(found) { @has(@frame.key_of(found.key)) }
+  if @ring.slots.seek(0, :clockwise) is some(found) {
+    @entry_is_held(found)
+    prove @has(entry_of(@frame, found).key)
+  }
+}
+
+proof fn CircleMap.entry_is_held(self, found: Stored<V>) {
+  require @ring.slots.holds(found)
+
+  claim @frame.circle.has_stretch(stretch_of(found)) and @holds(entry_of(@frame, found))
+
+  spec slots = stretch_of(found)
+  prove @ring.slots.has_stretch(slots)
+  spec key = @frame.keys_of(slots).start
+  @frame.keeps_reach(key, slots, :clockwise)
+  prove @ring.slots.stretch_at(@frame.slot_of(key)) == slots
+  @key_has_its_slot(key)
+  prove identical(@ring.slots.value_at(@frame.slot_of(key)), some(found.value.value))
+}
+
+proof fn CircleMap.first_slot_has_first_key(self, key: Int, direction: Direction, slots: Stretch) {
+  require @frame.circle.has_stretch(slots)
+  require @ring.slots.is_met_first(@frame.slot_of(key), @frame.slot_direction(direction), slots)
+
+  claim every other: Int {
+    if @has(other) {
+      @reach(key, @frame.keys_of(slots), direction) <= @distance(key, other, direction)
+    }
+  } by {
+    @key_has_its_slot(other)
+    @frame.keeps_reach(key, slots, direction)
+    @frame.keeps_distance(key, other, direction)
+  }
+}
+
+proof fn CircleMap.entry_is_passed_over(
+  self,
+  key: Int,
+  direction: Direction,
+  first: Stretch,
+  second: Stretch,
+) {
+  require @is_entry(first), @covers(first, key)
+  require @is_entry(second), @is_first_from(@frame.circle.past(first, direction), second, direction)
+
+  claim @stretch_at(key) == first
+  claim every other: Int {
+    if @has(other) and not @covers(first, other) {
+      0 < @reach(key, second, direction) <= @distance(key, other, direction)
+    }
+  } by {
+    spec past = @frame.circle.past(first, direction)
+    prove @reach(past, second, direction) <= @distance(past, other, direction)
+    prove second != first
+    prove not @covers(second, key)
+  }
+}
+
+// The slots that a change at `key` acts on.
+spec fn CircleMap.slots_for(self, key: Int) -> Stretch {
+  @ring.slots.stretch_at(@frame.slot_of(key)) else Stretch { start: @frame.slot_of(key), width: 1 }
+}
+
+proof fn CircleMap.changed_slots_are_kept(self, before: CircleMap<V>, slots: Stretch) {
+  require @frame == before.frame, @frame.circle.has_stretch(slots)
+  require @ring.slots.differs_only_in(before.ring.slots, slots)
+
+  claim @differs_only_in(before, @frame.keys_of(slots))
+
+  prove every other: Int {
+    @covers(@frame.keys_of(slots), other)
+      or (identical(@get(other), before.get(other))
+        and @stretch_at(other) == before.stretch_at(other))
+  } by {
+    @frame.keeps_reach(other, slots, :clockwise)
+    @key_has_its_slot(other)
+    before.key_has_its_slot(other)
+  }
+}
+
+proof fn CircleMap.change_is_kept(self, before: CircleMap<V>, key: Int) {
+  require @frame == before.frame,
+    @ring.slots.differs_only_in(before.ring.slots, before.slots_for(key))
+
+  claim @frame.circle.has_stretch(before.slots_for(key))
+  claim before.stretch_for(key) == @frame.keys_of(before.slots_for(key))
+  claim @differs_only_at(before, key)
+  claim if @ring.slots.stretch_at(@frame.slot_of(key)) == before.slots_for(key) {
+    @stretch_at(key) == before.stretch_for(key)
+  }
+
+  @key_has_its_slot(key)
+  before.key_has_its_slot(key)
+  @changed_slots_are_kept(before, before.slots_for(key))
+}
+
+proof fn CircleMap.is_free_in_slots(self, slots: Stretch) {
+  require @frame.circle.has_stretch(slots)
+
+  spec keys = @frame.keys_of(slots)
+
+  claim @ring.slots.is_free(slots) == every key: Int {
+    if @covers(keys, key) { not @has(key) }
+  }
+
+  if @ring.slots.is_free(slots) {
+    prove every key: Int {
+      if @covers(keys, key) { not @has(key) }
+    } by {
+      @frame.keeps_reach(key, slots, :clockwise)
+      @key_has_its_slot(key)
+    }
+  }
+
+  if every key: Int {
+    if @covers(keys, key) { not @has(key) }
+  } {
+    prove every slot in 0..@period() {
+      if @frame.circle.covers(slots, slot) { @ring.slots.stretch_at(slot) is none }
+    } by {
+      @frame.keeps_reach(@frame.key_of(slot), slots, :clockwise)
+      @key_has_its_slot(@frame.key_of(slot))
+      prove not @has(@frame.key_of(slot))
+    }
+  }
 }
 
 // A sweep of the slots is a sweep of their keys.
@@ -27,26 +182,66 @@ proof fn CircleMap.sweep_is_kept(
 
   prove keyed.size == slots.size
   prove every i in 0..keyed.size {
-    @frame.slot_of(keyed[i].key) == slots[i].key and @holds(keyed[i])
+    keyed[i].stretch() == @frame.keys_of(stretch_of(slots[i])) and @holds(keyed[i])
+  } by {
+    @entry_is_held(slots[i])
   }
 
   prove every i in 0..keyed.size {
-    @distance(start, keyed[i].key, direction) == @frame.circle.distance(origin, slots[i].key, way)
+    @reach(start, keyed[i].stretch(), direction)
+      == @frame.circle.reach(origin, stretch_of(slots[i]), way)
   } by {
-    @frame.keeps_distance(start, keyed[i].key, direction)
+    @frame.keeps_reach(start, stretch_of(slots[i]), direction)
   }
 
   prove every key: Int {
     if @has(key) and @distance(start, key, direction) < length {
-      any entry in keyed { entry.key == @wrap(key) }
+      any entry in keyed { @stretch_at(key) == entry.stretch() }
     }
   } by {
     @frame.keeps_distance(start, key, direction)
-    prove any found in slots { found.key == @frame.slot_of(key) }
-    prove every i in 0..slots.size {
-      if slots[i].key == @frame.slot_of(key) { keyed[i].key == @wrap(key) }
+    @key_has_its_slot(key)
+    if @ring.slots.stretch_at(@frame.slot_of(key)) is some(stretch) {
+      @frame.circle.reach_is_least(origin, stretch, way, @frame.slot_of(key))
+      prove any found in slots { stretch_of(found) == stretch }
+      prove every i in 0..slots.size {
+        if stretch_of(slots[i]) == stretch { @stretch_at(key) == keyed[i].stretch() }
+      }
     }
   }
+}
+
+// A lap that goes back from the highest position meets the keys from the highest down.
+proof fn CircleMap.lap_has_keys_in_order(self, lap: [Entry<V>], keys: [Int]) {
+  require @is_sweep(lap, -1, @period(), :counterclockwise)
+  require keys == lap.map(entry => entry.key).reversed()
+
+  claim @are_keys_in_order(keys)
+
+  prove @wrap(-1) == @period() - 1
+  prove every at in 0..keys.size { keys[at] == lap[lap.size - 1 - at].key and @is_key(keys[at]) }
+  prove every at in 0..lap.size { lap[at].key == keys[lap.size - 1 - at] }
+  prove every j in 0..keys.size {
+    every i in 0..j { keys[i] < keys[j] }
+  } by {
+    @higher_key_is_met_first(lap[lap.size - 1 - j].stretch(), lap[lap.size - 1 - i].stretch())
+  }
+
+  prove every key in 0..@period() {
+    if @is_key(key) { keys.has(key) }
+  } by {
+    prove @has(key)
+    prove any entry in lap { entry.key == key }
+  }
+}
+
+proof fn CircleMap.higher_key_is_met_first(self, a: Stretch, b: Stretch) {
+  require @is_entry(a), @is_entry(b)
+  require @reach(-1, a, :counterclockwise) < @reach(-1, b, :counterclockwise)
+
+  claim a.start > b.start
+
+  prove @wrap(-1) == @period() - 1
 }
 
 // The arcs from each key to the next are the map's gaps.
@@ -65,7 +260,7 @@ proof fn CircleMap.keys_bound_the_gaps(self, keys: [Int], gaps: [Arc]) {
   prove every at in 0..gaps.size { @is_gap(gaps[at]) }
 
   if gaps.size > 0 { lengths_add_up(gaps[..gaps.size - 1], keys) }
-  prove if @at_or_next(0) is some(entry) { keys.has(entry.key) }
+  prove if @at_or_next(0) is some(entry) { @is_key(entry.key) and keys.has(entry.key) }
 }
 
 // A key has only one gap, so a list with a gap for each key has them all.
