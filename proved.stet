@@ -1,11 +1,22 @@
 // Laws that cover several calls. This file isn't a `pub module`, so it's only here for its proofs.
 
-import ./circle { Circle }
-import ./circle_map { Arc, CircleMap, Direction, Distance, Entry, Period }
+part proofs/rotation
+
+import ./circle { Circle, Stretch }
+import ./circle_map { Arc, CircleMap, Direction, Distance, Entry, FreePart, Period }
 
 pub proof fn whole_periods_apart_is_the_same_key(map: CircleMap<Int>, a: Int, b: Int) {
   claim (map.wrap(a) == map.wrap(b)) == ((a - b) % map.period() == 0)
   claim if (a - b) % map.period() == 0 { identical(map.get(a), map.get(b)) }
+}
+
+// Every position that an entry covers belongs to that entry, and so to no other.
+pub proof fn no_position_is_covered_twice(map: CircleMap<Int>, key: Int, other: Int) {
+  claim if map.stretch_at(key) is some(stretch) and map.covers(stretch, other) {
+    map.stretch_at(other) == stretch and map.get(other) == map.get(key)
+  }
+
+  map.entry_is_whole(key, other)
 }
 
 // Editing a value in place changes nothing else.
@@ -81,7 +92,10 @@ spec fn is_moved_entry(
   after: Entry<Int>?,
 ) -> Bool {
   a = before else return after is none
-  after is some(b) and is_moved(map, amount, a.key, b.key) and a.value == b.value
+  after is some(b)
+    and is_moved(map, amount, a.key, b.key)
+    and a.width == b.width
+    and a.value == b.value
 }
 
 spec fn are_moved_entries(
@@ -106,21 +120,6 @@ spec fn is_on_circle(map: CircleMap<Int>, arc: Arc) -> Bool {
   0 <= arc.start < map.period() and 0 <= arc.end < map.period()
 }
 
-proof fn distances_are_kept(
-  map: CircleMap<Int>,
-  amount: Int,
-  before: (Int, Int),
-  after: (Int, Int),
-) {
-  require is_moved(map, amount, before.0, after.0), is_moved(map, amount, before.1, after.1)
-
-  claim map.distance(before.0, before.1) == map.distance(after.0, after.1)
-
-  spec circle = Circle { period: map.period() }
-  circle.wraps_to_rotation(before.0, amount, after.0)
-  circle.wraps_to_rotation(before.1, amount, after.1)
-}
-
 pub proof fn at_or_next_rotates(
   map: CircleMap<Int>,
   amount: Int,
@@ -138,6 +137,12 @@ pub proof fn at_or_next_rotates(
     map.at_or_next(key, direction),
     turned.at_or_next(moved, direction),
   )
+
+  spec turn = turn_of(map, amount)
+  turn.is_rotation(map, turned, amount)
+  turn.is_move(map, amount, key, moved)
+  turn.keeps_first(map, turned, key, moved, direction)
+  turn.moves_entry(map, amount, map.at_or_next(key, direction), turned.at_or_next(moved, direction))
 }
 
 pub proof fn next_rotates(
@@ -153,12 +158,11 @@ pub proof fn next_rotates(
 
   claim is_moved_entry(map, amount, map.next(key, direction), turned.next(moved, direction))
 
-  spec circle = Circle { period: map.period() }
-  spec past_key = circle.advance(circle.wrap(key), 1, direction)
-  spec past_moved = circle.advance(circle.wrap(moved), 1, direction)
-  circle.wraps_to_rotation(key, amount, moved)
-  prove past_moved == circle.advance(past_key, circle.wrap(amount), :clockwise)
-  at_or_next_rotates(map, amount, past_key, past_moved, direction)
+  spec turn = turn_of(map, amount)
+  turn.is_rotation(map, turned, amount)
+  turn.is_move(map, amount, key, moved)
+  turn.keeps_next(map, turned, key, moved, direction)
+  turn.moves_entry(map, amount, map.next(key, direction), turned.next(moved, direction))
 }
 
 pub proof fn nearest_rotates(map: CircleMap<Int>, amount: Int, key: Int, moved: Int) {
@@ -168,15 +172,62 @@ pub proof fn nearest_rotates(map: CircleMap<Int>, amount: Int, key: Int, moved: 
 
   claim is_moved_entry(map, amount, map.nearest(key), turned.nearest(moved))
 
-  at_or_next_rotates(map, amount, key, moved, :clockwise)
-  at_or_next_rotates(map, amount, key, moved, :counterclockwise)
-  if map.at_or_next(key) is some(before) and turned.at_or_next(moved) is some(after) {
-    distances_are_kept(map, amount, (key, before.key), (moved, after.key))
+  spec turn = turn_of(map, amount)
+  turn.is_rotation(map, turned, amount)
+  turn.is_move(map, amount, key, moved)
+  turn.keeps_nearest(map, turned, key, moved)
+  turn.moves_entry(map, amount, map.nearest(key), turned.nearest(moved))
+}
+
+pub proof fn free_part_rotates(map: CircleMap<Int>, amount: Int, key: Int, moved: Int) {
+  require is_moved(map, amount, key, moved)
+
+  spec turned = rotated(map, amount)
+
+  claim if map.free_part(key) is some(before) {
+    turned.free_part(moved) is some(after)
+      and after.count == before.count
+      and is_moved(map, amount, before.start, after.start)
+  } else {
+    turned.free_part(moved) is none
   }
 
-  if map.at_or_next(key, :counterclockwise) is some(before)
-      and turned.at_or_next(moved, :counterclockwise) is some(after) {
-    distances_are_kept(map, amount, (before.key, key), (after.key, moved))
+  spec turn = turn_of(map, amount)
+  turn.is_rotation(map, turned, amount)
+  turn.is_move(map, amount, key, moved)
+  turn.keeps_free_part(map, turned, key, moved)
+  if map.free_part(key) is some(before) and turned.free_part(moved) is some(after) {
+    turn.is_move(map, amount, before.start, after.start)
+  }
+}
+
+pub proof fn find_room_rotates(
+  map: CircleMap<Int>,
+  amount: Int,
+  key: Int,
+  moved: Int,
+  width: Int,
+  direction: Direction,
+) {
+  require is_moved(map, amount, key, moved)
+
+  spec turned = rotated(map, amount)
+
+  claim if map.find_room(key, width, direction) is some(before) {
+    turned.find_room(moved, width, direction) is some(after)
+      and is_moved(map, amount, before, after)
+  } else {
+    turned.find_room(moved, width, direction) is none
+  }
+
+  spec turn = turn_of(map, amount)
+  turn.is_rotation(map, turned, amount)
+  turn.is_move(map, amount, key, moved)
+  turn.keeps_found_room(map, turned, key, moved, width, direction)
+  turn.undone().keeps_found_room(turned, map, moved, key, width, direction)
+  if map.find_room(key, width, direction) is some(before)
+      and turned.find_room(moved, width, direction) is some(after) {
+    turn.is_move(map, amount, before, after)
   }
 }
 
@@ -188,11 +239,13 @@ pub proof fn widest_gap_rotates(map: CircleMap<Int>, amount: Int, key: Int, move
   claim is_moved_arc(map, amount, map.widest_gap(key), turned.widest_gap(moved))
   claim is_moved_arc(map, amount, map.covering_arc(key), turned.covering_arc(moved))
 
-  if map.widest_gap(key) is some(before) and turned.widest_gap(moved) is some(after) {
-    prove is_moved(map, amount, before.start, after.start)
-    prove is_moved(map, amount, before.end, after.end)
-    distances_are_kept(map, amount, (before.start, before.end), (after.start, after.end))
-  }
+  spec turn = turn_of(map, amount)
+  turn.is_rotation(map, turned, amount)
+  turn.is_move(map, amount, key, moved)
+  turn.keeps_widest_gap(map, turned, key, moved)
+  turn.keeps_covering_arc(map, turned, key, moved)
+  turn.moves_arc(map, amount, map.widest_gap(key), turned.widest_gap(moved))
+  turn.moves_arc(map, amount, map.covering_arc(key), turned.covering_arc(moved))
 }
 
 // The list of gaps begins at the lowest key, so a rotation may change which gap comes first.
@@ -201,62 +254,17 @@ pub proof fn gaps_rotate(map: CircleMap<Int>, amount: Int, gap: Arc, moved: Arc)
 
   spec turned = rotated(map, amount)
 
-  claim map.gaps().has(gap) == turned.gaps().has(moved)
-
-  spec circle = Circle { period: map.period() }
-  distances_are_kept(map, amount, (gap.start, gap.end), (moved.start, moved.end))
-  prove map.has(gap.start) == turned.has(moved.start) and map.has(gap.end) == turned.has(moved.end)
-  if map.is_gap(gap) {
-    prove every key in 0..map.period() {
-      if turned.has(key) { not (0 < turned.distance(moved.start, key) < moved.length) }
-    } by {
-      key_was_moved(
-        map,
-        amount,
-        gap.start,
-        moved.start,
-        circle.advance(key, circle.wrap(amount), :counterclockwise),
-        key,
-      )
-    }
+  claim if map.gaps() returns before and turned.gaps() returns after {
+    before.has(gap) == after.has(moved)
   }
 
-  if turned.is_gap(moved) {
-    prove every key in 0..map.period() {
-      if map.has(key) { not (0 < map.distance(gap.start, key) < gap.length) }
-    } by {
-      key_was_moved(
-        map,
-        amount,
-        gap.start,
-        moved.start,
-        key,
-        circle.advance(key, circle.wrap(amount), :clockwise),
-      )
-    }
-  }
-
+  spec turn = turn_of(map, amount)
+  turn.is_rotation(map, turned, amount)
+  turn.is_move(map, amount, gap.start, moved.start)
+  turn.is_move(map, amount, gap.end, moved.end)
+  turn.keeps_gap(map, turned, gap, moved)
+  turn.undone().keeps_gap(turned, map, moved, gap)
   prove map.is_gap(gap) == turned.is_gap(moved)
-}
-
-proof fn key_was_moved(
-  map: CircleMap<Int>,
-  amount: Int,
-  start: Int,
-  moved_start: Int,
-  key: Int,
-  moved: Int,
-) {
-  spec circle = Circle { period: map.period() }
-  spec turned = rotated(map, amount)
-
-  require is_moved(map, amount, start, moved_start)
-  require circle.has(key), moved == circle.advance(key, circle.wrap(amount), :clockwise)
-
-  claim map.has(key) == turned.has(moved)
-  claim map.distance(start, key) == turned.distance(moved_start, moved)
-
-  distances_are_kept(map, amount, (start, key), (moved_start, moved))
 }
 
 pub proof fn sweep_rotates(

@@ -26,6 +26,16 @@ pub proof fn Circle.wraps_to_rotation(self, key: Int, amount: Int, moved: Int) {
   claim @wrap(moved) == @advance(@wrap(key), @wrap(amount), :clockwise)
 }
 
+pub proof fn Circle.advance_is_rotation(self, key: Int, amount: Int, moved: Int) {
+  require @wrap(moved) == @advance(@wrap(key), @wrap(amount), :clockwise)
+
+  claim @is_same(moved, key + amount)
+
+  @sum_is_advance(key, amount)
+  prove @is_same(moved, @wrap(moved)) and @is_same(@wrap(moved), key + amount)
+  @same_is_transitive(moved, @wrap(moved), key + amount)
+}
+
 // A key and its mirror image add up to twice the axis.
 pub proof fn Circle.wraps_to_mirror(self, key: Int, axis: Int, moved: Int) {
   require @is_same(moved, 2 * axis - key)
@@ -70,4 +80,12 @@ pub proof fn Circle.distance_after_advance(self, start: Int, steps: Int, end: In
 
   claim @wrap(past) == past
   claim @distance(past, end, :clockwise) == @distance(start, end, :clockwise) - steps
+}
+
+pub proof fn Circle.reach_ends_inside(self, start: Int, stretch: Stretch, direction: Direction) {
+  require @has(start), @has_stretch(stretch)
+
+  spec reach = @reach(start, stretch, direction)
+
+  claim 0 <= reach < @period and @covers(stretch, @advance(start, reach, direction))
 }

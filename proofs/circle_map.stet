@@ -33,6 +33,18 @@ proof fn CircleMap.entry_has_its_positions(self, a: Int, b: Int) {
   @key_has_its_slot(a)
 }
 
+pub proof fn CircleMap.entry_is_whole(self, key: Int, other: Int) {
+  claim if @stretch_at(key) is some(stretch) and @covers(stretch, other) {
+    @stretch_at(other) == stretch and identical(@get(other), @get(key))
+  }
+
+  @key_has_its_slot(key)
+  @key_has_its_slot(other)
+  if @ring.slots.stretch_at(@frame.slot_of(key)) is some(slots) {
+    @frame.keeps_reach(other, slots, :clockwise)
+  }
+}
+
 proof fn CircleMap.has_key_unless_empty(self) {
   claim (@size() == 0) == every key: Int { not @has(key) }
 
