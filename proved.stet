@@ -19,6 +19,55 @@ pub proof fn no_position_is_covered_twice(map: CircleMap<Int>, key: Int, other: 
   map.entry_is_whole(key, other)
 }
 
+// Each entry has one gap, so this counts every entry's width and every free part once.
+pub fn count_positions(map: CircleMap<Int>) -> i128 {
+  claim result == if map.is_empty() { 0 } else { map.period() }
+
+  gaps = map.gaps()
+  var total: i128 = 0
+  for at, gap in gaps {
+    invariant total == gaps[..at].sum(done => done.length)
+
+    width = map.at_or_next(gap.start)?.width else 0
+    free = map.free_part(gap.start)?.count else 0
+    prove map.is_gap(gap) and map.has(gap.start)
+    prove width == map.stretch_for(gap.start).width
+    prove free == map.free_count(gap)
+    total += i128(width) + free
+  }
+
+  total
+}
+
+pub fn offered_room_can_be_booked(
+  edit map: CircleMap<Int>,
+  start: Int,
+  width: Int,
+  direction: Direction,
+) {
+  claim succeeds
+
+  if map.find_room(start, width, direction) is some(key) { map.book(key, width, 0) }
+}
+
+// Wherever a booking succeeds, a search would have offered that key or one that it meets sooner.
+pub fn no_room_is_passed_over(
+  edit map: CircleMap<Int>,
+  key: Int,
+  width: Int,
+  direction: Direction,
+) {
+  claim if succeeds {
+    every start: Int {
+      (old map).find_room(start, width, direction) is some(offered)
+        and (old map).distance(start, offered, direction)
+          <= (old map).distance(start, key, direction)
+    }
+  }
+
+  map.book(key, width, 0)
+}
+
 // Editing a value in place changes nothing else.
 pub fn overwrite(edit map: CircleMap<Int>, key: Int, new_value: Int) {
   claim map.get(key) == if (old map).has(key) { some(new_value) } else { none }
@@ -44,6 +93,7 @@ pub fn calls_return(
   _ = (map.wrap(a), map.distance(a, b, direction), map.separation(a, b))
   _ = (map.at_or_next(a, direction), map.next(a, direction), map.nearest(a))
   _ = (map.gaps(), map.widest_gap(a), map.covering_arc(a))
+  _ = (map.free_part(a), map.find_room(a, b, direction))
   for _ in map.iter(a, direction) {}
   for _ in map.arc(a, b, direction) {}
   for _ in map.sweep(a, length, direction) {}
@@ -63,6 +113,15 @@ pub fn put_returns(edit map: CircleMap<Int>, key: Int, value: Int) {
   claim terminates
 
   _ = map.put(key, value)
+}
+
+pub fn book_returns(edit map: CircleMap<Int>, key: Int, width: Int, value: Int) {
+  require map.size() <= max_entries
+
+  claim never panics
+  claim terminates
+
+  map.book(key, width, value)
 }
 
 pub fn remove_returns(edit map: CircleMap<Int>, key: Int) {
