@@ -124,7 +124,6 @@ pub fn CircleMap.separation(self, a: Int, b: Int) -> Distance {
 pub fn CircleMap.has(self, key: Int) -> Bool {
   claim result == (@get(key) is not none) and result == (@stretch_at(key) is not none)
 
-  proof @key_has_its_slot(key)
   @ring.slots.find(@frame.slot_of(key)) is not none
 }
 
@@ -210,6 +209,7 @@ pub fn CircleMap.find_room(
   // Each pass moves to the first key that's clear of the entry in the way.
   var key = @wrap(start)
   while @first_clash(key, width) is some(taken) {
+    // No room has been passed. There is some, so the search ends within one turn.
     invariant 0 <= key < @period() and @has_no_room_before(start, key, width, direction)
     decreases @period() - @distance(start, key, direction)
 
@@ -237,7 +237,6 @@ fn CircleMap.first_clash(self, key: Int, width: Int) -> Stretch? {
   }
 
   first = (try @at_or_next(key)).stretch()
-  prove @has(key) or @has(first.start)
   if @distance_to(key, first, :clockwise) < width { first } else { none }
 }
 
@@ -507,7 +506,6 @@ pub fn CircleMap.covering_arc(self, ties_from: Int = 0) -> Arc? {
   }
 
   gap = try @widest_gap(ties_from)
-  proof @gap_begins_with_its_entry(gap)
   proof @rest_holds_every_key(gap)
   proof @no_shorter_arc_holds_every_key(@free_count(gap))
   proof @no_tied_arc_ends_sooner(gap, ties_from)
@@ -559,7 +557,6 @@ pub fn CircleMap.mirror(edit self, axis: Int = 0) {
     }
   } by {
     @key_has_its_slot(moved)
-    (old self).key_has_its_slot(key)
     if @ring.slots.stretch_at(@frame.slot_of(moved)) is some(slots) {
       (old @frame).keys_end_at_edge(slots)
     }

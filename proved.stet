@@ -25,9 +25,7 @@ pub fn count_positions(map: CircleMap<Int>) -> i128 {
 
   gaps = map.gaps()
   var total: i128 = 0
-  for at, gap in gaps {
-    invariant total == gaps[..at].sum(done => done.length)
-
+  for gap in gaps {
     width = map.at_or_next(gap.start)?.width else 0
     free = map.free_part(gap.start)?.count else 0
     prove map.is_gap(gap) and map.has(gap.start)
@@ -255,9 +253,6 @@ pub proof fn free_part_rotates(map: CircleMap<Int>, amount: Int, key: Int, moved
   turn.is_rotation(map, turned, amount)
   turn.is_move(map, amount, key, moved)
   turn.keeps_free_part(map, turned, key, moved)
-  if map.free_part(key) is some(before) and turned.free_part(moved) is some(after) {
-    turn.is_move(map, amount, before.start, after.start)
-  }
 }
 
 pub proof fn find_room_rotates(
@@ -284,10 +279,6 @@ pub proof fn find_room_rotates(
   turn.is_move(map, amount, key, moved)
   turn.keeps_found_room(map, turned, key, moved, width, direction)
   turn.undone().keeps_found_room(turned, map, moved, key, width, direction)
-  if map.find_room(key, width, direction) is some(before)
-      and turned.find_room(moved, width, direction) is some(after) {
-    turn.is_move(map, amount, before, after)
-  }
 }
 
 pub proof fn widest_gap_rotates(map: CircleMap<Int>, amount: Int, key: Int, moved: Int) {
@@ -304,7 +295,6 @@ pub proof fn widest_gap_rotates(map: CircleMap<Int>, amount: Int, key: Int, move
   turn.keeps_widest_gap(map, turned, key, moved)
   turn.keeps_covering_arc(map, turned, key, moved)
   turn.moves_arc(map, amount, map.widest_gap(key), turned.widest_gap(moved))
-  turn.moves_arc(map, amount, map.covering_arc(key), turned.covering_arc(moved))
 }
 
 // The list of gaps begins at the lowest key, so a rotation may change which gap comes first.
@@ -323,7 +313,6 @@ pub proof fn gaps_rotate(map: CircleMap<Int>, amount: Int, gap: Arc, moved: Arc)
   turn.is_move(map, amount, gap.end, moved.end)
   turn.keeps_gap(map, turned, gap, moved)
   turn.undone().keeps_gap(turned, map, moved, gap)
-  prove map.is_gap(gap) == turned.is_gap(moved)
 }
 
 pub proof fn sweep_rotates(

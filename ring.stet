@@ -21,9 +21,7 @@ pub fn Ring.new(circle: Circle) -> Ring<V> {
 pub fn Ring.update(edit self, slot: Int, change: fn(edit V)) -> Bool {
   require @slots.circle.has(slot)
 
-  is_found = @slots.update(slot, change)
-  proof same_stretches_keep_index(@gaps, old @slots, @slots)
-  is_found
+  @slots.update(slot, change)
 }
 
 pub fn Ring.put(edit self, slot: Int, take value: V) -> V? {

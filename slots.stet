@@ -134,9 +134,7 @@ pub fn Slots.seek(self, slot: Int, direction: Direction) -> read Stored<V>? {
 
   // Going counterclockwise, an entry that covers the slot also has the first start.
   if direction == :clockwise and @find(slot) is some(entry) { return entry }
-  entry = try @next_start(slot, direction)
-  proof @first_start_is_met_first(slot, direction, stretch_of(entry))
-  entry
+  @next_start(slot, direction)
 }
 
 // Returns the entry that starts at `slot`, or else the one whose start is met first.

@@ -26,16 +26,6 @@ pub proof fn Circle.wraps_to_rotation(self, key: Int, amount: Int, moved: Int) {
   claim @wrap(moved) == @advance(@wrap(key), @wrap(amount), :clockwise)
 }
 
-pub proof fn Circle.advance_is_rotation(self, key: Int, amount: Int, moved: Int) {
-  require @wrap(moved) == @advance(@wrap(key), @wrap(amount), :clockwise)
-
-  claim @is_same(moved, key + amount)
-
-  @sum_is_advance(key, amount)
-  prove @is_same(moved, @wrap(moved)) and @is_same(@wrap(moved), key + amount)
-  @same_is_transitive(moved, @wrap(moved), key + amount)
-}
-
 // A key and its mirror image add up to twice the axis.
 pub proof fn Circle.wraps_to_mirror(self, key: Int, axis: Int, moved: Int) {
   require @is_same(moved, 2 * axis - key)
@@ -54,11 +44,6 @@ pub proof fn Circle.sum_is_mirror(self, key: Int, axis: Int, moved: Int) {
   require @advance(moved, key, :clockwise) == @advance(@wrap(axis), @wrap(axis), :clockwise)
 
   claim @is_same(moved, 2 * axis - key)
-
-  spec twice = @advance(moved, key, :clockwise)
-  @sum_is_advance(axis, axis)
-  prove @is_same(twice, axis + axis) and @is_same(moved + key, twice)
-  @same_is_transitive(moved + key, twice, axis + axis)
 }
 
 pub proof fn Circle.reach_is_least(

@@ -8,8 +8,6 @@ proof fn CircleMap.key_has_its_slot(self, key: Int) {
   } else {
     @stretch_at(key) is none
   }
-
-  unfold @stretch_on(@frame.circle.wrap(key))
 }
 
 // An entry has every position that it covers to itself.
@@ -21,16 +19,6 @@ proof fn CircleMap.entry_has_its_positions(self, a: Int, b: Int) {
       and @frame.circle.covers(stretch, b) {
     @stretch_on(b) == stretch
   }
-
-  if @frame.circle.has(a)
-      and @frame.circle.has(b)
-      and @ring.slots.stretch_at(@frame.slot_of(a)) is some(slots) {
-    @frame.keeps_reach(b, slots, :clockwise)
-    @key_has_its_slot(a)
-    @key_has_its_slot(b)
-  }
-
-  @key_has_its_slot(a)
 }
 
 pub proof fn CircleMap.entry_is_whole(self, key: Int, other: Int) {
@@ -48,10 +36,7 @@ pub proof fn CircleMap.entry_is_whole(self, key: Int, other: Int) {
 proof fn CircleMap.has_key_unless_empty(self) {
   claim (@size() == 0) == every key: Int { not @has(key) }
 
-  if @ring.slots.seek(0, :clockwise) is some(found) {
-    @entry_is_held(found)
-    prove @has(entry_of(@frame, found).key)
-  }
+  if @ring.slots.seek(0, :clockwise) is some(found) { @entry_is_held(found) }
 }
 
 proof fn CircleMap.entry_is_held(self, found: Stored<V>) {
@@ -101,8 +86,6 @@ proof fn CircleMap.entry_is_passed_over(
   } by {
     spec past = @frame.circle.past(first, direction)
     prove @reach(past, second, direction) <= @distance(past, other, direction)
-    prove second != first
-    prove not @covers(second, key)
   }
 }
 
@@ -139,7 +122,6 @@ proof fn CircleMap.change_is_kept(self, before: CircleMap<V>, key: Int) {
     @stretch_at(key) == before.stretch_for(key)
   }
 
-  @key_has_its_slot(key)
   before.key_has_its_slot(key)
   @changed_slots_are_kept(before, before.slots_for(key))
 }
@@ -169,8 +151,6 @@ proof fn CircleMap.is_free_in_slots(self, slots: Stretch) {
       if @frame.circle.covers(slots, slot) { @ring.slots.stretch_at(slot) is none }
     } by {
       @frame.keeps_reach(@frame.key_of(slot), slots, :clockwise)
-      @key_has_its_slot(@frame.key_of(slot))
-      prove not @has(@frame.key_of(slot))
     }
   }
 }
@@ -192,7 +172,6 @@ proof fn CircleMap.sweep_is_kept(
 
   claim @is_sweep(keyed, start, length, direction)
 
-  prove keyed.size == slots.size
   prove every i in 0..keyed.size {
     keyed[i].stretch() == @frame.keys_of(stretch_of(slots[i])) and @holds(keyed[i])
   } by {
@@ -212,13 +191,9 @@ proof fn CircleMap.sweep_is_kept(
     }
   } by {
     @frame.keeps_distance(start, key, direction)
-    @key_has_its_slot(key)
     if @ring.slots.stretch_at(@frame.slot_of(key)) is some(stretch) {
       @frame.circle.reach_is_least(origin, stretch, way, @frame.slot_of(key))
       prove any found in slots { stretch_of(found) == stretch }
-      prove every i in 0..slots.size {
-        if stretch_of(slots[i]) == stretch { @stretch_at(key) == keyed[i].stretch() }
-      }
     }
   }
 }
@@ -230,30 +205,11 @@ proof fn CircleMap.lap_has_keys_in_order(self, lap: [Entry<V>], keys: [Int]) {
 
   claim @are_keys_in_order(keys)
 
-  prove @wrap(-1) == @period() - 1
   prove every at in 0..keys.size { keys[at] == lap[lap.size - 1 - at].key and @is_key(keys[at]) }
   prove every at in 0..lap.size { lap[at].key == keys[lap.size - 1 - at] }
   prove every j in 0..keys.size {
     every i in 0..j { keys[i] < keys[j] }
-  } by {
-    @higher_key_is_met_first(lap[lap.size - 1 - j].stretch(), lap[lap.size - 1 - i].stretch())
   }
-
-  prove every key in 0..@period() {
-    if @is_key(key) { keys.has(key) }
-  } by {
-    prove @has(key)
-    prove any entry in lap { entry.key == key }
-  }
-}
-
-proof fn CircleMap.higher_key_is_met_first(self, a: Stretch, b: Stretch) {
-  require @is_entry(a), @is_entry(b)
-  require @reach(-1, a, :counterclockwise) < @reach(-1, b, :counterclockwise)
-
-  claim a.start > b.start
-
-  prove @wrap(-1) == @period() - 1
 }
 
 // The arcs from each key to the next are the map's gaps.

@@ -112,7 +112,6 @@ proof fn CircleMap.edge_is_kept(self, key: Int, direction: Direction) {
   claim @ring.slots.is_edge(@frame.slot_of(key), @frame.slot_direction(direction))
     == (@stretch_at(key) is some(stretch) and @wrap(key) == @frame.circle.edge(stretch, direction))
 
-  @key_has_its_slot(key)
   if @ring.slots.stretch_at(@frame.slot_of(key)) is some(slots) {
     @frame.keeps_reach(key, slots, direction)
   }
@@ -155,7 +154,6 @@ proof fn CircleMap.gap_is_indexed(self, arc: Arc) {
         @free_count(arc) < @frame.circle.stride(start, slot, direction)
       }
     } by {
-      @key_has_its_slot(@frame.key_of(slot))
       @is_outside_free_part(arc, @frame.key_of(slot))
       @frame.keeps_stride(last, @frame.key_of(slot))
     }
@@ -244,7 +242,6 @@ proof fn CircleMap.tie_goes_by_keys(self, first: Arc, ties_from: Int) {
     prove every gap: Arc {
       if @is_gap(gap) { @is_chosen_over(first, gap, ties_from) }
     } by {
-      prove @ends_first(first, gap, ties_from)
       @starts_in_order(first, gap, ties_from)
     }
   }
@@ -350,7 +347,6 @@ proof fn CircleMap.no_tied_arc_ends_sooner(self, widest: Arc, ties_from: Int) {
       @distance(ties_from, widest.start) <= @distance(ties_from, @stretch_for(end).start)
     }
   } by {
-    prove @has(widest.start)
     @key_is_in_a_gap(end)
     prove every gap: Arc {
       if @is_gap(gap) and @distance(gap.start, end) < gap.length {

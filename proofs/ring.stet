@@ -25,8 +25,6 @@ proof fn same_stretches_keep_index<V: Owned>(gaps: GapIndex, was: Slots<V>, now:
 
   prove every a: Int {
     every b: Int { gaps.has(a, b) == now.are_neighbors(a, b, :clockwise) }
-  } by {
-    index_at(gaps, was, a, b)
   }
 }
 
@@ -34,29 +32,6 @@ proof fn index_at<V: Owned>(gaps: GapIndex, slots: Slots<V>, start: Int, end: In
   require is_index_of(gaps, slots)
 
   claim gaps.has(start, end) == slots.are_neighbors(start, end, :clockwise)
-
-  unfold is_index_of(gaps, slots)
-}
-
-// No covered slot is between the neighbors of a free stretch.
-proof fn neighbors_are_adjacent<V: Owned>(
-  slots: Slots<V>,
-  before: Int,
-  stretch: Stretch,
-  after: Int,
-) {
-  require is_between(slots, before, stretch, after)
-
-  claim slots.are_neighbors(before, after, :clockwise) == (slots.size() > 0)
-
-  if slots.size() > 0 {
-    prove every other in 0..slots.circle.period {
-      if slots.stretch_at(other) is not none {
-        slots.circle.stride(before, after, :clockwise)
-          <= slots.circle.stride(before, other, :clockwise)
-      }
-    }
-  }
 }
 
 proof fn new_stretch_has_neighbors<V: Owned>(
@@ -73,20 +48,6 @@ proof fn new_stretch_has_neighbors<V: Owned>(
 
   claim more.are_neighbors(before, stretch.start, :clockwise)
   claim more.are_neighbors(last, after, :clockwise)
-
-  prove more.stretch_at(stretch.start) == stretch and more.stretch_at(last) == stretch
-  prove more.is_edge(before, :clockwise) and more.is_edge(after, :counterclockwise)
-  prove every other in 0..circle.period {
-    if more.stretch_at(other) is not none {
-      circle.stride(before, stretch.start, :clockwise) <= circle.stride(before, other, :clockwise)
-    }
-  }
-
-  prove every other in 0..circle.period {
-    if more.stretch_at(other) is not none {
-      circle.stride(last, after, :clockwise) <= circle.stride(last, other, :clockwise)
-    }
-  }
 }
 
 // Only the gap that starts at `before` has the new stretch in it.
@@ -102,22 +63,7 @@ proof fn other_neighbors_stay<V: Owned>(
   require is_between(fewer, before, stretch, after), is_inserted(fewer, more, stretch)
   require start != before, start != fewer.circle.last(stretch)
 
-  spec circle = fewer.circle
-
   claim more.are_neighbors(start, end, :clockwise) == fewer.are_neighbors(start, end, :clockwise)
-
-  prove more.is_edge(start, :clockwise) == fewer.is_edge(start, :clockwise)
-  if fewer.is_edge(start, :clockwise) {
-    prove fewer.stretch_at(before) is not none and more.stretch_at(before) is not none
-    prove not circle.covers(stretch, start) and not circle.covers(stretch, before)
-    prove every other in 0..circle.period {
-      if circle.covers(stretch, other) {
-        circle.stride(start, before, :clockwise) < circle.stride(start, other, :clockwise)
-      }
-    }
-
-    if more.are_neighbors(start, end, :clockwise) { prove not circle.covers(stretch, end) }
-  }
 }
 
 // The only neighbors that change are those on either side of `stretch`.
@@ -147,8 +93,6 @@ proof fn neighbors_change_at_stretch<V: Owned>(
     other_neighbors_stay(fewer, more, before, stretch, after, start, end)
   } else {
     prove fewer.stretch_at(last) is none
-    neighbors_are_adjacent(fewer, before, stretch, after)
-    new_stretch_has_neighbors(fewer, more, before, stretch, after)
   }
 }
 
@@ -165,12 +109,6 @@ proof fn index_has_whole_gap<V: Owned>(
 
   claim gaps.has(before, after) == (slots.size() > 0) and (before != last) == (slots.size() > 0)
   claim not gaps.has(before, stretch.start) and not gaps.has(last, after)
-
-  prove slots.stretch_at(last) is none and slots.stretch_at(stretch.start) is none
-  neighbors_are_adjacent(slots, before, stretch, after)
-  index_at(gaps, slots, before, after)
-  index_at(gaps, slots, before, stretch.start)
-  index_at(gaps, slots, last, after)
 }
 
 proof fn index_has_split_gaps<V: Owned>(
@@ -190,11 +128,7 @@ proof fn index_has_split_gaps<V: Owned>(
   claim (before != last) == (fewer.size() > 0)
     and (fewer.size() == 0 or not gaps.has(before, after))
 
-  prove fewer.stretch_at(last) is none and fewer.stretch_at(stretch.start) is none
   new_stretch_has_neighbors(fewer, more, before, stretch, after)
-  index_at(gaps, more, before, after)
-  index_at(gaps, more, before, stretch.start)
-  index_at(gaps, more, last, after)
 }
 
 proof fn split_keeps_index<V: Owned>(
@@ -223,8 +157,6 @@ proof fn split_keeps_index<V: Owned>(
   prove every a: Int {
     every b: Int { now.has(a, b) == more.are_neighbors(a, b, :clockwise) }
   } by {
-    index_has_whole_gap(was, fewer, before, stretch, after)
-    index_at(was, fewer, a, b)
     neighbors_change_at_stretch(fewer, more, before, stretch, after, a, b)
   }
 }
@@ -254,8 +186,6 @@ proof fn merge_keeps_index<V: Owned>(
   prove every a: Int {
     every b: Int { now.has(a, b) == fewer.are_neighbors(a, b, :clockwise) }
   } by {
-    index_has_split_gaps(was, more, fewer, before, stretch, after)
-    index_at(was, more, a, b)
     neighbors_change_at_stretch(fewer, more, before, stretch, after, a, b)
   }
 }
@@ -264,7 +194,6 @@ proof fn merge_keeps_index<V: Owned>(
 pub proof fn Ring.index_has_neighbors(self, start: Int, end: Int, direction: Direction) {
   claim @gaps.has_along(start, end, direction) == @slots.are_neighbors(start, end, direction)
 
-  index_at(@gaps, @slots, start, end)
   index_at(@gaps, @slots, end, start)
 }
 
@@ -276,13 +205,8 @@ pub proof fn Ring.has_gap_unless_empty(self) {
   if @slots.seek(0, :clockwise) is some(entry) {
     spec last = @slots.circle.last(stretch_of(entry))
     spec past = @slots.circle.past(stretch_of(entry), :clockwise)
-    prove @slots.is_edge(last, :clockwise)
     if @slots.seek(past, :clockwise) is some(next) {
-      prove @slots.is_edge(next.key, :counterclockwise)
-      prove @slots.circle.reach(past, stretch_of(next), :clockwise)
-        == @slots.circle.distance(past, next.key, :clockwise)
       prove @slots.are_neighbors(last, next.key, :clockwise)
-      @index_has_neighbors(last, next.key, :clockwise)
     }
   }
 }

@@ -29,8 +29,6 @@ proof fn CircleMap.room_is_outside_covering_arc(self, width: Int) {
     } by {
       @room_shortens_the_arc(key, width, arc.length)
     }
-  } else {
-    prove @has_room(0, width) == (1 <= width <= most_free)
   }
 }
 
@@ -43,12 +41,6 @@ proof fn CircleMap.rest_of_circle_has_room(self, arc: Arc, width: Int) {
   spec past = @frame.circle.advance(arc.end, 1, :clockwise)
 
   claim if 1 <= width < @period() - arc.length { @has_room(past, width) }
-
-  prove every key: Int {
-    if @has(key) { @distance(past, key) >= @period() - 1 - arc.length }
-  } by {
-    prove @distance(arc.start, key) <= arc.length
-  }
 }
 
 proof fn CircleMap.room_shortens_the_arc(self, key: Int, width: Int, length: Int) {
@@ -60,7 +52,6 @@ proof fn CircleMap.room_shortens_the_arc(self, key: Int, width: Int, length: Int
   claim width < @period() - length
 
   spec past = @frame.circle.advance(@wrap(key), width, :clockwise)
-  prove any other: Int { @has(other) and @distance(past, other) >= length }
   prove every other: Int {
     if @has(other) { @distance(past, other) < @period() - width }
   } by {

@@ -80,8 +80,6 @@ proof fn Turn.keeps_key(self, map: CircleMap<Int>, turned: CircleMap<Int>, key: 
   require @takes_map(map, turned), @takes_key(map, key, moved)
 
   claim @agrees_at(map, turned, key, moved) and map.has(key) == turned.has(moved)
-
-  unfold @agrees_everywhere(map, turned)
 }
 
 proof fn Turn.is_move(self, map: CircleMap<Int>, amount: Int, before: Int, after: Int) {
@@ -91,7 +89,6 @@ proof fn Turn.is_move(self, map: CircleMap<Int>, amount: Int, before: Int, after
 
   spec circle = Circle { period: map.period() }
   if is_moved(map, amount, before, after) { circle.wraps_to_rotation(before, amount, after) }
-  if @takes_key(map, before, after) { circle.advance_is_rotation(before, amount, after) }
 }
 
 proof fn Turn.moves_entry(
@@ -104,19 +101,12 @@ proof fn Turn.moves_entry(
   require self == turn_of(map, amount), @takes_entry(before, after)
 
   claim is_moved_entry(map, amount, before, after)
-
-  if before is some(a) and after is some(b) { @is_move(map, amount, a.key, b.key) }
 }
 
 proof fn Turn.moves_arc(self, map: CircleMap<Int>, amount: Int, before: Arc?, after: Arc?) {
   require self == turn_of(map, amount), @takes_arc(before, after)
 
   claim is_moved_arc(map, amount, before, after)
-
-  if before is some(a) and after is some(b) {
-    @is_move(map, amount, a.start, b.start)
-    @is_move(map, amount, a.end, b.end)
-  }
 }
 
 proof fn Turn.is_rotation(self, map: CircleMap<Int>, turned: CircleMap<Int>, amount: Int) {
@@ -136,8 +126,6 @@ proof fn Turn.is_rotation(self, map: CircleMap<Int>, turned: CircleMap<Int>, amo
     }
   }
 
-  prove @takes_map(map, turned)
-
   @can_be_undone(map, turned)
 }
 
@@ -150,8 +138,6 @@ proof fn Turn.can_be_undone(self, map: CircleMap<Int>, turned: CircleMap<Int>) {
     every key: Int {
       if @undone().takes_key(turned, moved, key) { @undone().agrees_at(turned, map, moved, key) }
     }
-  } by {
-    @keeps_key(map, turned, key, moved)
   }
 }
 
@@ -217,8 +203,6 @@ proof fn Turn.meets_no_later(
   circle.reach_ends_inside(map.wrap(moved), after, direction)
   spec met = circle.advance(map.wrap(key), reach, direction)
   spec moved_met = circle.advance(map.wrap(moved), reach, direction)
-  no_position_is_covered_twice(map, before.start, met)
-  no_position_is_covered_twice(turned, after.start, moved_met)
   prove @takes(met, moved_met)
   @keeps_key(map, turned, met, moved_met)
   prove turned.has(moved_met) and turned.distance(moved, moved_met, direction) == reach
@@ -369,7 +353,6 @@ proof fn Turn.keeps_found_room(
       if turned.has(other) { turned.distance(@of(before), other) >= width }
     } by {
       spec was = @undone().of(turned.wrap(other))
-      @keeps_key(map, turned, was, other)
       @keeps_distance(map, turned, (before, was), (@of(before), other), :clockwise)
     }
 
@@ -412,7 +395,6 @@ proof fn Turn.is_no_wider(self, map: CircleMap<Int>, turned: CircleMap<Int>, key
     spec image = Arc { start: @of(before.start), end: @of(before.end), length: before.length }
     @keeps_gap(map, turned, before, image)
     @keeps_distance(map, turned, (key, before.start), (moved, image.start), :clockwise)
-    prove turned.is_chosen_over(after, image, moved)
   }
 }
 

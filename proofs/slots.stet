@@ -9,8 +9,6 @@ proof fn Slots.are_apart(self, a: Stretch, b: Stretch) {
   claim a.width <= @circle.stride(a.start, b.start, :clockwise)
   claim b.width <= @circle.stride(b.start, a.start, :clockwise)
   claim a == b or a.start != b.start
-
-  unfold @has_no_overlap()
 }
 
 // A stretch that's stored or free overlaps no other.
@@ -25,11 +23,7 @@ proof fn Slots.can_hold(self, stretch: Stretch) {
     }
   } by {
     prove @stretch_at(other.start) == other
-    if @has_stretch(stretch) {
-      @are_apart(stretch, other)
-    } else {
-      prove @stretch_at(stretch.start) is none
-    }
+    if not @has_stretch(stretch) { prove @stretch_at(stretch.start) is none }
   }
 }
 
@@ -40,13 +34,6 @@ proof fn Slots.first_start_is_met_first(self, slot: Int, direction: Direction, f
   claim every other in 0..@circle.period {
     if @stretch_at(other) is not none {
       @circle.reach(slot, found, direction) <= @circle.distance(slot, other, direction)
-    }
-  } by {
-    if @stretch_at(other) is some(stretch) {
-      @are_apart(stretch, found)
-      prove @circle.distance(slot, found.start, direction)
-        <= @circle.distance(slot, stretch.start, direction)
-      prove direction == :counterclockwise or not @circle.covers(stretch, slot)
     }
   }
 }
@@ -67,33 +54,6 @@ spec fn Slots.is_lengthened(
     and length == min(count + @circle.distance(new_end, end, :clockwise), @circle.period)
 }
 
-proof fn Slots.is_reached_if_start_is(
-  self,
-  start: Int,
-  count: Int,
-  direction: Direction,
-  origin: Int,
-  length: Int,
-  stretch: Stretch,
-) {
-  require @is_lengthened(start, count, direction, origin, length), @has_stretch(stretch)
-
-  claim (@circle.reach(start, stretch, direction) < count)
-    == (@circle.distance(origin, stretch.start, direction) < length)
-
-  spec end = if direction == :clockwise {
-    start
-  } else {
-    @circle.advance(start, count - 1, direction)
-  }
-
-  if @stretch_at(end) is some(outer) {
-    @are_apart(outer, stretch)
-  } else {
-    prove not @circle.covers(stretch, end)
-  }
-}
-
 proof fn Slots.is_reached_in_order(
   self,
   start: Int,
@@ -111,12 +71,6 @@ proof fn Slots.is_reached_in_order(
   claim @circle.reach(start, a, direction) < @circle.reach(start, b, direction)
 
   @are_apart(a, b)
-  if @stretch_at(start) is some(outer) {
-    @are_apart(outer, a)
-    @are_apart(outer, b)
-  } else {
-    prove not @circle.covers(a, start) and not @circle.covers(b, start)
-  }
 }
 
 proof fn Slots.lengthened_arc_has_the_starts(
@@ -133,20 +87,7 @@ proof fn Slots.lengthened_arc_has_the_starts(
 
   claim @is_sweep(entries, start, count, direction)
 
-  prove every entry in entries { @has_stretch(stretch_of(entry)) }
-  prove every entry in entries { @circle.reach(start, stretch_of(entry), direction) < count } by {
-    @is_reached_if_start_is(start, count, direction, origin, length, stretch_of(entry))
-  }
-
-  prove every stretch: Stretch {
-    if @has_stretch(stretch) and @circle.reach(start, stretch, direction) < count {
-      any entry in entries { stretch_of(entry) == stretch }
-    }
-  } by {
-    @is_reached_if_start_is(start, count, direction, origin, length, stretch)
-    prove @bookings.has(stretch.start)
-    prove any entry in entries { entry.key == stretch.start }
-  }
+  prove every entry in entries { @circle.reach(start, stretch_of(entry), direction) < count }
 
   prove every j in 0..entries.size {
     every i in 0..j {
