@@ -1,5 +1,5 @@
 # circle_map
-An ordered map whose integer keys wrap around, for compass bearings, times of the week and positions on a loop. It finds the next entry, the nearest one or all those along an arc, always knows its widest gap, and rotates or mirrors in constant time.
+An ordered map whose integer keys wrap around, for compass bearings, times of the week and positions on a loop. An entry covers one position or a stretch of them, and no two overlap. The map finds the next entry, the nearest one, all those along an arc or room for another, always knows its widest gap, and rotates or mirrors in constant time.
 
 Add it to a Stet project with `stet add PATH/TO/THIS/FOLDER local/circle_map`. Then:
 
@@ -28,59 +28,106 @@ fn main() {
 
 demo/main.stet is a longer program to start from.
 
+## A weekly rota
+`put` makes an entry of width 1, and `book` makes one of any width. Here the positions are the 168 hours of a week, from the start of Monday.
+
+```stet
+import local/circle_map { CircleMap }
+
+const day = 24
+
+fn main() {
+  var rota = CircleMap<Text>.new(7 * day)
+  rota.book(9, 8, "Ana")  // This is Monday, from 9:00 until 17:00.
+  rota.book(2 * day + 9, 8, "Ben")
+  rota.book(6 * day + 22, 8, "Cy")  // Sunday night runs into Monday morning.
+
+  // Prints "Cy is on duty", at 3:00 on Monday.
+  if rota.get(3) is some(name) { Console.print("{name} is on duty") }
+
+  // Prints "that clashes with the shift at hour 9".
+  rota.book(6, 8, "Di") catch error {
+    match error {
+      :clash(key) => Console.print("that clashes with the shift at hour {key}")
+      :bad_width => Console.print("a shift lasts from an hour to a week")
+    }
+  }
+
+  // Prints "Di starts at hour 17".
+  if rota.find_room(6, 8) is some(key) {
+    rota.book(key, 8, "Di")
+    Console.print("Di starts at hour {key}")
+  }
+
+  // Prints "the longest break is 101 hours, from hour 65".
+  if rota.widest_gap() is some(gap) and rota.free_part(gap.start) is some(free) {
+    Console.print("the longest break is {free.count} hours, from hour {free.start}")
+  }
+}
+```
+
 ## Calls
 Any Int is a key, and the keys that come back are from 0 to period - 1. Clockwise is the way that keys increase. A `direction` is `:clockwise`, which is the default, or `:counterclockwise`.
 
 | Call | What it does |
 |-|-|
-| `CircleMap<V>.new(period)`, `.of_pairs(period, pairs)` | Makes a map. The period is at least 1. |
-| `put(key, value)`, `remove(key)` | Returns the value that the key had, or none. |
-| `get(key)`, `has(key)` | Looks a key up. |
-| `update(key, (edit value) => …)` | Edits a value in place, or returns false if the key isn't there. |
-| `size()`, `is_empty()`, `period()` | Describes the map. |
-| `at_or_next(key, direction)` | Returns the entry at `key`, or else the next one. |
-| `next(key, direction)` | Returns the first entry past `key`. A lone entry is its own next. |
-| `nearest(key)` | Returns the closest entry. A tie goes clockwise. |
-| `arc(start, end, direction)` | Iterates from `start` to `end`, including both. On a compass, `arc(0, 360)` is just position 0. |
-| `sweep(start, length, direction)` | Iterates over `length` positions, so it leaves out `start + length`. It goes round at most once. |
-| `iter(start = 0, direction)` | Iterates over every entry. |
-| `gaps()` | Lists the gap from each key to the next. A lone key's gap is a whole period. |
-| `widest_gap(ties_from = 0)` | Returns the longest gap. Of equal ones, it's the first that starts at `ties_from` or clockwise of it. |
-| `covering_arc(ties_from = 0)` | Returns the shortest arc that holds every key, which is the rest of the circle from that gap. |
+| `CircleMap<V>.new(period)`, `.of_pairs(period, pairs)` | Makes a map. The period is at least 1, and each pair has width 1. |
+| `book(key, width, value)` | Adds an entry that covers `width` positions, clockwise from `key`. It fails with `:bad_width` unless that's from 1 to the period, or else with `:clash(key)`, which names the entry that covers the first taken position. A failure changes nothing. |
+| `find_room(start, width, direction)` | Returns the first key at which `book` would take that width, on going once round from `start`, which is tried first. It's none if there's no such key. The booking runs clockwise, whichever way the search goes. |
+| `put(key, value)` | Replaces the value that covers `key` and returns it, and that entry keeps its key and width. At a free position, it adds an entry of width 1 and returns none. |
+| `remove(key)` | Removes the whole entry that covers `key`. Returns its value, or none. |
+| `get(key)`, `has(key)` | Looks up the entry that covers `key`. |
+| `update(key, (edit value) => …)` | Edits that entry's value in place, or returns false if there's none. |
+| `size()`, `is_empty()`, `period()` | Describes the map. The size counts entries. |
+| `at_or_next(key, direction)` | Returns the entry that covers `key`, or else the first that's met. |
+| `next(key, direction)` | Returns the first entry that doesn't cover `key`. A lone entry is its own next. |
+| `nearest(key)` | Returns the entry with the closest covered position. A tie goes clockwise. |
+| `arc(start, end, direction)` | Iterates over the entries that cover any position from `start` to `end`, including both. Each comes once, in the order first met. On a compass, `arc(0, 360)` is just position 0. |
+| `sweep(start, length, direction)` | Does the same for `length` positions, so it leaves out `start + length`. It goes round at most once. |
+| `iter(start = 0, direction)` | Iterates over every entry, beginning with any that covers `start`. |
+| `gaps()` | Lists the gap from each key to the next, from the lowest key up. A lone key's gap is a whole period. |
+| `free_part(key)` | Returns the uncovered part of the gap that `key` is in. A gap's start is in it and its end isn't, so for a given gap, pass `gap.start`. |
+| `widest_gap(ties_from = 0)` | Returns the gap with the most free positions. Of equal ones, it's the first that starts at `ties_from` or clockwise of it. |
+| `covering_arc(ties_from = 0)` | Returns the shortest arc that holds every covered position. It runs from that gap's end to the last position of the entry at its start. |
 | `rotate(amount)` | Moves each entry from `key` to `key + amount`. |
-| `mirror(axis = 0)` | Moves each entry from `axis + n` to `axis - n`. |
+| `mirror(axis = 0)` | Moves each covered position from `axis + n` to `axis - n`, so an entry's new key is the image of its last position. |
 | `wrap(key)` | Returns the same key as a number from 0 to period - 1. |
 | `distance(start, end, direction)`, `separation(a, b)` | Measures in one direction, or by the shorter way. |
 
-An entry is an `Entry { key, value }`, whose value is borrowed from the map. A gap or a covering arc is an `Arc { start, end, length }`, which runs clockwise from one key to another, so a gap has `length - 1` empty positions. On an empty map, the searches, `widest_gap` and `covering_arc` return none.
+An entry is an `Entry { key, width, value }`, whose value is borrowed from the map. Entries that touch stay separate. A gap or a covering arc is an `Arc { start, end, length }`, which runs clockwise. A gap's length includes the entry at its start, and the rest of it is a `FreePart { start, count }`. If the count is 0, that starts at the gap's end. On an empty map, `at_or_next`, `next`, `nearest`, `free_part`, `widest_gap` and `covering_arc` return none.
 
 A period below 1 or a negative length is the caller's mistake, and panics. Check a number from outside with `Period.of(n)` or `Distance.of(n)`.
 
 ## Speed
-Memory depends on the number of entries, and not on the period. A search, the start of an arc, `widest_gap` and `covering_arc` take logarithmic time, and `gaps` takes linear time. `put` and `remove` edit the entries and an index of the gaps, each of which is a `sorted.SortedMap`.
+Memory depends on the number of entries, and no cost depends on a width or the period. A search, the start of an arc, `free_part`, `widest_gap` and `covering_arc` take logarithmic time, and `gaps` takes linear time. `find_room` makes one search for each entry that it steps over, and if nothing fits it says so in logarithmic time. `book`, `put` and `remove` edit the entries and an index of the gaps, each of which is a `sorted.SortedMap`.
 
-With a million random keys, bench/main.stet took about 5 µs for a `put` or a `remove`, 1 µs for a search, 0.1 µs for `widest_gap`, 10 ns to rotate and mirror, and 65 MB in all.
+With a million random keys, bench/main.stet took about 5 µs for a `book`, a `put` or a `remove`, 1 µs for a search, 2 µs to find room close by, 0.2 µs for `widest_gap`, 10 ns to rotate and mirror, and 75 MB in all.
 
 ## What's proved
-- Two keys are the same exactly when they differ by whole periods. `put`, `remove` and `update` change the given key and no other. `of_pairs` has just the keys that it's given, each with its last value.
-- `at_or_next` and `next` skip no key, and `nearest` returns the closest entry, with a tie going clockwise.
-- `arc`, `sweep` and `iter` give every entry in their range once, in order, and no other.
-- `gaps` gives the gap after each key, in order, and in a nonempty map they add up to exactly one period.
-- `widest_gap` is a gap with no key inside it, none is wider, and a tie goes as described above.
-- `covering_arc` is the rest of the circle from that gap, and its ends are keys from 0 to period - 1. It holds every key, and no shorter arc does. Of equal ones, it's the first that ends at `ties_from` or clockwise of it.
-- `rotate` and `mirror` move every entry as described. Rotating the map and a query together rotates the answer of each search, each iterator, `widest_gap` and `covering_arc`, whose query is `ties_from`. `gaps` lists the same gaps, rotated, though another may now come first (proved.stet).
-- The package's own arithmetic never overflows, for any key, period, rotation or axis, and every call ends.
-- No call with valid arguments panics, short of running out of memory. For `put` and `remove`, that's proved up to 2^47 entries. It isn't proved for `of_pairs`, which only calls `new` and `put`.
+- Two keys are the same exactly when they differ by whole periods. No position is covered by two entries, and each position that an entry covers gives its value.
+- `put`, `remove` and `update` change the entry that covers the given key and no other. A `put` or an `update` keeps its key and width, and a removal frees all of it. `of_pairs` has just the keys that it's given, each with its last value and a width of 1.
+- `book` succeeds exactly when the width is from 1 to the period and all of the positions are free, and then adds just that entry. Otherwise it changes nothing, and fails as described above.
+- A key that `find_room` offers can be booked, no key before it can, and it returns none only if no key can.
+- `at_or_next` and `next` skip no entry, and `nearest` returns the one with the closest covered position, with a tie going clockwise.
+- `arc`, `sweep` and `iter` give every entry that covers a position in their range once, in the order first met, and no other.
+- `gaps` gives the gap after each key, in order, and `free_part` gives just a gap's uncovered positions. In a nonempty map the gaps add up to exactly one period, and so do the widths and the free positions.
+- `widest_gap` is a gap with no key inside it, none has more free positions, and a tie goes as described above.
+- `covering_arc` is the rest of the circle from that gap's free part, and its ends are covered positions from 0 to period - 1. It holds every covered position, and no shorter arc does. Of equal ones, it's the first to end in an entry whose key is at `ties_from` or clockwise of it.
+- `rotate` and `mirror` move every entry as described, and keep its width. Rotating the map and a query together rotates the answer of each search, each iterator, `find_room`, `free_part`, `widest_gap` and `covering_arc`, whose query is `ties_from`. `gaps` lists the same gaps, rotated, though another may now come first (proved.stet).
+- The package's own arithmetic never overflows, for any key, width, period, rotation or axis, and every call ends.
+- No call with valid arguments panics, short of running out of memory, and any width is a valid argument. For `book`, `put` and `remove`, that's proved up to 2^47 entries. It isn't proved for `of_pairs`, which only calls `new` and `put`.
 
 The one call of `panic` that `stet add` reports is a SortedMap's limit of 2^48 entries, which would take petabytes of memory to reach.
 
 **Where the proofs stop.** They're checked for maps of Int, with an `update` that overwrites the value. The claims on the calls that the demo makes are also checked for Text. They rely on the claims of Stet's `sorted` library.
 
-`stet prove` prints "Not proved, since this program doesn't build their code" for the invariant in `of_pairs`. It does that if any one program here, such as the demo, doesn't call the function. The invariant is proved with the package, and a false one fails the run.
+`stet prove` prints "Not proved, since this program doesn't build their code" for the invariants in `of_pairs` and `find_room`. It does that if any one program here, such as the demo, doesn't call the function. They're proved with the package, and a false one fails the run.
 
 ## What's only tested
 - The defaults in the table above, and an `update` that edits a value some other way.
-- That `rotate`, `mirror`, `widest_gap`, `covering_arc`, `put`, `remove`, the searches and the start of an iterator don't visit every entry. test/large_map.stet calls each half a million times on a map of as many keys, and fails if that takes over a minute. It normally takes about 8 seconds.
-- That `of_pairs` doesn't panic or slow down on a long list. The same script gives it a million pairs, within that minute.
+- That `rotate`, `mirror`, `widest_gap`, `covering_arc`, `put`, `remove`, the searches and the start of an iterator don't visit every entry. test/large_map.stet calls each half a million times on a map of as many keys, and fails if that takes over a minute. That part normally takes about 8 seconds.
+- That `book`, `free_part` and a `find_room` that finds nothing don't either, and that no cost grows with a width. The script gives those another minute, on half a million entries that each cover trillions of positions.
+- That `of_pairs` doesn't panic or slow down on a long list. The script gives it a million pairs, within the first minute.
+- That a map whose widths are all 1 answers as it did before entries had widths. It's compared with the slow model from that time, which is unchanged.
 
-The tests also compare each query with a slow model: after random changes on circles up to the largest period, and for every set of keys on circles of up to 6 positions. The other figures under Speed are only measured.
+The tests also compare each query with a slow model that has widths: after random changes on circles up to the largest period, and for every way to book a circle of up to 5 positions. The other figures under Speed are only measured.
