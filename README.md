@@ -101,7 +101,7 @@ A period below 1 or a negative length is the caller's mistake, and panics. Check
 ## Speed
 Memory depends on the number of entries, and no cost depends on a width or the period. A search, the start of an arc, `free_part`, `widest_gap` and `covering_arc` take logarithmic time, and `gaps` takes linear time. `find_room` makes one search for each entry that it steps over, and if nothing fits it says so in logarithmic time. `book`, `put` and `remove` edit the entries and an index of the gaps, each of which is a `sorted.SortedMap`.
 
-With a million random keys, bench/main.stet took about 5 µs for a `book`, a `put` or a `remove`, 1 µs for a search, 2 µs to find room close by, 0.2 µs for `widest_gap`, 10 ns to rotate and mirror, and 75 MB in all.
+With a million random keys, bench/main.stet took about 5 µs for a `book`, a `put` or a `remove`, 1 µs for a search, 2 µs to find room close by, 0.2 µs for `widest_gap`, 10 ns to rotate and mirror, and 80 MB in all.
 
 ## What's proved
 - Two keys are the same exactly when they differ by whole periods. No position is covered by two entries, and each position that an entry covers gives its value.
