@@ -1,7 +1,7 @@
 # Notes
 
 ## Open questions about the spec
-None.
+- **What if an entry is moved or resized onto another?** The ticket gives two reasons to refuse the call, and this isn't one of them. But to succeed, it would have to cover a position twice (rule 2), trim or remove the other entry (rule 1), or give less than was asked for (rule 14). So `rebook` refuses it too, after those two reasons, with a `:clash` that names the other entry as `book` does. To displace an entry, the caller removes it first.
 
 ## Rules that must always hold
 1. Keys that differ by whole periods are the same key, and changing one entry leaves the others alone.
@@ -11,9 +11,11 @@ None.
 5. The next entry in a direction skips no other, and the nearest entry is the one with the closest covered position, with a tie going clockwise.
 6. An arc gives every entry that covers any of its positions exactly once, in the order first met, and no other, even across zero.
 7. In a nonempty map, the gaps from key to key add up to exactly one period, and so do the widths and the free positions.
-8. No gap has more free positions than the widest, and no arc that holds every covered position is shorter than the covering arc, whatever was booked, put or removed before.
+8. No gap has more free positions than the widest, and no arc that holds every covered position is shorter than the covering arc, whatever was booked, rebooked, put or removed before.
 9. Rotating or mirroring moves every covered position, keeps every width and loses no entry, and rotating the map and a query together rotates the answer.
 10. While every width is 1, each call that the map had before entries had widths answers as it did then.
 11. No key, width, period or rotation is too large or too negative to give the right answer.
-12. Rotating and mirroring take constant time, and the widest gap is always at hand. No search, booking, put or removal visits every entry, except a search for room that succeeds. No cost grows with a width or the period.
+12. Rotating and mirroring take constant time, and the widest gap is always at hand. No search, booking, rebooking, put or removal visits every entry, except a search for room that succeeds. No cost grows with a width, the period or the distance that an entry is moved.
 13. No call hangs, and none with valid arguments panics on a map that fits in memory. Any width is a valid argument.
+14. A rebooking moves or resizes one entry. It succeeds exactly when an entry covers the given position, the width is from 1 to the period, and no other entry covers any of the new stretch. The entry then has exactly the key and width that were asked for, and the value that it had, and the positions that it gave up are free.
+15. A rebooking that's refused leaves the map exactly as it was.
