@@ -43,6 +43,9 @@ fn Entry.stretch(self) -> Stretch { Stretch { start: @key, width: @width } }
 // Why a booking was refused. A clash has the key of the entry that's in the way.
 pub type BookingError = bad_width | clash(Int)
 
+// Why an entry wasn't moved or resized. A clash has the key of the other entry that's in the way.
+pub type RebookingError = no_entry | bad_width | clash(Int)
+
 // Part of the circle, which runs clockwise for `length` from the position `start` to `end`.
 pub data Arc { start: Int, end: Int, length: Distance }
 
@@ -265,6 +268,31 @@ pub fn CircleMap.remove(edit self, key: Int) -> V? {
   proof @change_is_kept(old self, key)
   proof @is_free_in_slots((old self).slots_for(key))
   removed
+}
+
+// Moves or resizes the entry that covers `position`, so that it covers `width` positions, clockwise
+// from `key`. It keeps its value, and its old positions are never in its way.
+//
+// It fails with `:no_entry` if the position is free, or else with `:bad_width` unless the width is
+// from 1 to the period. If another entry covers any of the new positions, it fails with a `:clash`
+// that has the key of the one that covers the first of them. A failure changes nothing.
+pub fn CircleMap.rebook(edit self, position: Int, key: Int, width: Int) fails RebookingError {
+  own = @find_stretch(position) else fail :no_entry
+  if not (1 <= width <= @period()) { fail :bad_width }
+  if @first_other(key, own) is some(other) and @distance_to(key, other, :clockwise) < width {
+    fail :clash(other.start)
+  }
+
+  value = @remove(position) else never
+  @insert(key, width, value)
+}
+
+// Returns the stretch of the first entry besides `own` that's met, on going clockwise from `key`.
+fn CircleMap.first_other(self, key: Int, own: Stretch) -> Stretch? {
+  first = (try @at_or_next(key)).stretch()
+  if first != own { return first }
+  second = (try @next(own.start)).stretch()
+  if second != own { second } else { none }
 }
 
 // Returns the entry that covers `key`, or else the first that's met in a direction. It's none if
