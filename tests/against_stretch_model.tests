@@ -3,16 +3,22 @@
 import circle_map { Arc, CircleMap, Direction, Entry, Period }
 import ./stretch_model { Item, Outcome, Span, StretchModel }
 
-// A drawn width is seldom valid and seldom fits, so `book_share` takes a share of the period.
+// A drawn width is seldom valid and seldom fits, so `book_share` takes a share of the period,
+// and `nudge_stored` moves the ends of an entry by a few positions.
 type Step =
   | book(Int, Int)
   | book_share(Int, u8)
+  | rebook(Int, Int, Int)
+  | rebook_stored(u8, Int, u8)
+  | nudge_stored(u8, Nudge, Nudge)
   | put(Int, Int)
   | remove(Int)
   | remove_stored(u8)
   | overwrite(Int, Int)
   | rotate(Int)
   | mirror(Int)
+
+type Nudge = Int where -3 <= it <= 3
 
 fn book(edit map: CircleMap<Int>, key: Int, width: Int, value: Int) -> Outcome {
   map.book(key, width, value) catch error {
@@ -25,18 +31,46 @@ fn book(edit map: CircleMap<Int>, key: Int, width: Int, value: Int) -> Outcome {
   :booked
 }
 
+fn rebook(edit map: CircleMap<Int>, position: Int, key: Int, width: Int) -> Outcome {
+  map.rebook(position, key, width) catch error {
+    return match error {
+      :no_entry => :no_entry
+      :bad_width => :bad_width
+      :clash(named) => :clash(named)
+    }
+  }
+
+  :booked
+}
+
+fn share_of(model: StretchModel, share: u8) -> Int { max(1, model.period / (1 + share % 8)) }
+
+fn pick_item(model: StretchModel, pick: u8) -> Item? {
+  if model.items.is_empty() { none } else { model.items[pick % model.items.size] }
+}
+
 fn take_step(edit map: CircleMap<Int>, edit model: StretchModel, step: Step) {
   match step {
     :book(key, width) => expect book(edit map, key, width, key) == model.book(key, width, key)
-    :book_share(key, share) => {
-      take_step(edit map, edit model, :book(key, max(1, model.period / (1 + share % 8))))
+    :book_share(key, share) => take_step(edit map, edit model, :book(key, share_of(model, share)))
+    :rebook(position, key, width) => {
+      expect rebook(edit map, position, key, width) == model.rebook(position, key, width)
+    }
+    :rebook_stored(pick, key, share) => {
+      stored = pick_item(model, pick) else return
+      take_step(edit map, edit model, :rebook(model.last(stored), key, share_of(model, share)))
+    }
+    :nudge_stored(pick, later, wider) => {
+      stored = pick_item(model, pick) else return
+      width = stored.width.checked_add(wider) else return
+      key = model.wrap(i128(stored.key) + later)
+      take_step(edit map, edit model, :rebook(stored.key, key, width))
     }
     :put(key, value) => expect map.put(key, value) == model.put(key, value)
     :remove(key) => expect map.remove(key) == model.remove(key)
     :remove_stored(pick) => {
-      if not model.items.is_empty() {
-        take_step(edit map, edit model, :remove(model.last(model.items[pick % model.items.size])))
-      }
+      stored = pick_item(model, pick) else return
+      take_step(edit map, edit model, :remove(model.last(stored)))
     }
     :overwrite(key, new_value) => {
       expect map.update(key, (edit value) => { value = new_value }) == (model.get(key) is not none)
@@ -174,6 +208,25 @@ test "every small circle agrees with the model, however it's turned" {
         take_step(edit booked, edit booked_model, :book(start, width))
         compare_at(booked, booked_model, start + width - 1)
         compare_gaps(booked, booked_model, start)
+      }
+    }
+  }
+}
+
+test "every rebooking on every small circle agrees with the model" {
+  period = each(1..=5)
+  var map = CircleMap<Int>.new(period), model = StretchModel { period }
+  book_layout(edit map, edit model, each(0..3.pow(period)))
+  for turn in 0..2 * period {
+    take_step(edit map, edit model, if turn == period { :mirror(0) } else { :rotate(1) })
+    for position in 0..period {
+      for key in 0..period {
+        for width in 0..=period + 1 {
+          var moved = copy map, moved_model = copy model
+          take_step(edit moved, edit moved_model, :rebook(position, key, width))
+          expect moved.iter().map(item) == moved_model.lap(0, 1)
+          compare_gaps(moved, moved_model, position)
+        }
       }
     }
   }

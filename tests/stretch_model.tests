@@ -3,7 +3,7 @@
 
 pub data Item { key: Int, width: Int, value: Int }
 
-pub type Outcome = booked | bad_width | clash(Int)
+pub type Outcome = booked | no_entry | bad_width | clash(Int)
 
 pub data StretchModel { period: Int, items: List<Item> = [] }
 
@@ -69,6 +69,15 @@ fn StretchModel.outcome(self, key: Int, width: Int) -> Outcome {
 pub fn StretchModel.book(edit self, key: Int, width: Int, value: Int) -> Outcome {
   outcome = @outcome(key, width)
   if outcome == :booked { @items.push(Item { key: @wrap(key), width, value }) }
+  outcome
+}
+
+// The item is booked again in a copy that lacks it, and the copy is kept only if that succeeds.
+pub fn StretchModel.rebook(edit self, position: Int, key: Int, width: Int) -> Outcome {
+  var trial = copy self
+  value = trial.remove(position) else return :no_entry
+  outcome = trial.book(key, width, value)
+  if outcome == :booked { @items = trial.items }
   outcome
 }
 
