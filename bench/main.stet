@@ -41,4 +41,9 @@ fn main() {
     map.book(key, 10, 1) catch _ { return 0 }
     1
   })
+
+  time_each("rebook", keys, key => {
+    map.rebook(key, key + period / 2, 20) catch _ { return 0 }
+    1
+  })
 }

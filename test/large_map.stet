@@ -1,5 +1,6 @@
 // Fills a map of half a million keys, turns and searches it once for each key, and empties it.
-// Then it makes one as large from a list of pairs, and another from wide bookings.
+// Then it makes one as large from a list of pairs, and another from wide bookings, which it
+// then moves and resizes.
 //
 // No claim limits a call's work, so this is what fails if one comes to visit every entry. That
 // would be some 10^11 visits, which take far longer than the time limit, while the whole run
@@ -83,6 +84,31 @@ fn book_wide_entries(deadline: MonotonicTime) {
   ensure(map.find_room(1, width + 1) == map.period() - 1, "room is found far clockwise")
   ensure(map.find_room(-2, width + 1, :counterclockwise) == 0, "room is found far the other way")
   ensure(Clock.monotonic() < deadline, "the long searches for room end in time")
+
+  rebook_wide_entries(edit map, scale, Clock.monotonic() + time_limit)
+}
+
+fn is_rebooked(edit map: CircleMap<Int>, position: Int, key: Int, width: Int) -> Bool {
+  map.rebook(position, key, width) catch _ { return false }
+  true
+}
+
+// The map has no entry at 0. Each entry in turn moves to the place that the one before it left,
+// which is past some 100,000 others, and is then lengthened to touch the next.
+fn rebook_wide_entries(edit map: CircleMap<Int>, scale: Int, deadline: MonotonicTime) {
+  width = spacing * scale
+  for turn in 1..key_count {
+    key = scattered_key(turn) * scale
+    vacant = scattered_key(turn - 1) * scale
+    ensure(not is_rebooked(edit map, key, vacant, map.period()), "a whole period has no room")
+    ensure(is_rebooked(edit map, key, vacant, width / 2), "an entry moves far")
+    ensure(is_rebooked(edit map, vacant, vacant, width), "an entry is lengthened")
+    ensure(map.get(vacant + width - 1) == key and not map.has(key), "its value moves with it")
+    ensure(Clock.monotonic() < deadline, "the rebookings end in time")
+  }
+
+  vacant = scattered_key(key_count - 1) * scale
+  ensure(map.widest_gap()?.end == vacant + width, "the widest gap is where the last entry was")
 }
 
 fn main() {
