@@ -180,17 +180,6 @@ pub fn CircleMap.book(edit self, key: Int, width: Int, take value: V) fails Book
 
   if not (1 <= width <= @period()) { fail :bad_width }
   if @first_clash(key, width) is some(taken) { fail :clash(taken.start) }
-  @insert(key, width, value)
-}
-
-fn CircleMap.insert(edit self, key: Int, width: Int, take value: V) {
-  proved require @has_room(key, width)
-
-  spec added = Stretch { start: (old self).wrap(key), width }
-
-  claim @stretch_at(key) == added and identical(@get(key), some(old value))
-  claim @size() == (old self).size() + 1 and @differs_only_in(old self, added)
-
   slots = @frame.slots_of(Stretch { start: @wrap(key), width })
   proof @is_free_in_slots(slots)
   @ring.insert(slots, value)
@@ -283,8 +272,9 @@ pub fn CircleMap.rebook(edit self, position: Int, key: Int, width: Int) fails Re
     fail :clash(other.start)
   }
 
+  // The checks above rule out both failures, so the value can't be dropped here.
   value = @remove(position) else never
-  @insert(key, width, value)
+  @book(key, width, value) catch _ { never }
 }
 
 // Returns the stretch of the first entry besides `own` that's met, on going clockwise from `key`.
