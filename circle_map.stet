@@ -266,6 +266,24 @@ pub fn CircleMap.remove(edit self, key: Int) -> V? {
 // from 1 to the period. If another entry covers any of the new positions, it fails with a `:clash`
 // that has the key of the one that covers the first of them. A failure changes nothing.
 pub fn CircleMap.rebook(edit self, position: Int, key: Int, width: Int) fails RebookingError {
+  spec was = (old self).stretch_for(position)
+  spec asked = Stretch { start: (old self).wrap(key), width }
+
+  claim (fails :no_entry) == not (old self).has(position)
+  claim (fails :bad_width) == ((old self).has(position) and not (1 <= width <= @period()))
+  claim succeeds == ((old self).has(position) and (old self).has_room_without(was, key, width))
+  claim if fails :clash(named) {
+    (old self).is_key(named) and (old self).is_first_other(key, was, (old self).stretch_for(named))
+  }
+
+  claim if fails { identical(self, old self) }
+  claim if succeeds {
+    @stretch_at(key) == asked and identical(@get(key), (old self).get(position))
+  }
+
+  claim @size() == (old self).size()
+  claim if succeeds { @differs_only_by_move(old self, was, asked) }
+
   own = @find_stretch(position) else fail :no_entry
   if not (1 <= width <= @period()) { fail :bad_width }
   if @first_other(key, own) is some(other) and @distance_to(key, other, :clockwise) < width {
@@ -279,6 +297,16 @@ pub fn CircleMap.rebook(edit self, position: Int, key: Int, width: Int) fails Re
 
 // Returns the stretch of the first entry besides `own` that's met, on going clockwise from `key`.
 fn CircleMap.first_other(self, key: Int, own: Stretch) -> Stretch? {
+  proved require @is_entry(own)
+
+  claim if result is some(other) {
+    @is_entry(other) and @is_first_other(key, own, other)
+  } else {
+    every other: Int {
+      if @has(other) { @covers(own, other) }
+    }
+  }
+
   first = (try @at_or_next(key)).stretch()
   if first != own { return first }
   second = (try @next(own.start)).stretch()
@@ -657,6 +685,23 @@ pub spec fn CircleMap.has_room(self, key: Int, width: Int) -> Bool {
   }
 }
 
+// Whether there would be room, if the positions of `own` were free.
+pub spec fn CircleMap.has_room_without(self, own: Stretch, key: Int, width: Int) -> Bool {
+  1 <= width <= @period() and every other: Int {
+    if @has(other) and not @covers(own, other) { @distance(key, other) >= width }
+  }
+}
+
+// Whether `stretch` isn't `own`, and only positions of `own` are covered before it's met, on going
+// clockwise from `key`.
+pub spec fn CircleMap.is_first_other(self, key: Int, own: Stretch, stretch: Stretch) -> Bool {
+  stretch != own and every other: Int {
+    if @has(other) and not @covers(own, other) {
+      @reach(key, stretch, :clockwise) <= @distance(key, other)
+    }
+  }
+}
+
 pub spec fn CircleMap.differs_only_at(self, before: CircleMap<V>, key: Int) -> Bool {
   @differs_only_in(before, before.stretch_for(key))
 }
@@ -666,6 +711,23 @@ pub spec fn CircleMap.differs_only_in(self, before: CircleMap<V>, stretch: Stret
     @covers(stretch, other)
       or (identical(@get(other), before.get(other))
         and @stretch_at(other) == before.stretch_at(other))
+  }
+}
+
+// Whether, outside `now`, the positions of `was` are free and the rest are as they were.
+pub spec fn CircleMap.differs_only_by_move(
+  self,
+  before: CircleMap<V>,
+  was: Stretch,
+  now: Stretch,
+) -> Bool {
+  @period() == before.period() and every other: Int {
+    @covers(now, other)
+      or if @covers(was, other) {
+        not @has(other)
+      } else {
+        identical(@get(other), before.get(other)) and @stretch_at(other) == before.stretch_at(other)
+      }
   }
 }
 

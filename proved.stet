@@ -66,6 +66,36 @@ pub fn no_room_is_passed_over(
   map.book(key, width, 0)
 }
 
+// Whatever is asked for, and whether or not it's refused, no other entry loses a position or its
+// value, and the entry itself is still there.
+pub fn rebooking_loses_nothing(edit map: CircleMap<Int>, position: Int, key: Int, width: Int) {
+  claim every other: Int {
+    if (old map).has(other) and (old map).stretch_at(other) != (old map).stretch_at(position) {
+      map.get(other) == (old map).get(other)
+        and map.stretch_at(other) == (old map).stretch_at(other)
+    }
+  }
+
+  claim map.get(if succeeds { key } else { position }) == (old map).get(position)
+
+  map.rebook(position, key, width)
+}
+
+pub fn rebooking_in_place_changes_nothing(edit map: CircleMap<Int>, position: Int, own: Stretch) {
+  proved require map.stretch_at(position) == own
+
+  claim succeeds
+  claim every key: Int {
+    map.get(key) == (old map).get(key) and map.stretch_at(key) == (old map).stretch_at(key)
+  } by {
+    (old map).entry_is_whole(position, key)
+    (old map).entry_is_whole(position, own.start)
+    map.entry_is_whole(own.start, key)
+  }
+
+  map.rebook(position, own.start, own.width)
+}
+
 // Editing a value in place changes nothing else.
 pub fn overwrite(edit map: CircleMap<Int>, key: Int, new_value: Int) {
   claim map.get(key) == if (old map).has(key) { some(new_value) } else { none }
@@ -120,6 +150,15 @@ pub fn book_returns(edit map: CircleMap<Int>, key: Int, width: Int, value: Int) 
   claim terminates
 
   map.book(key, width, value)
+}
+
+pub fn rebook_returns(edit map: CircleMap<Int>, position: Int, key: Int, width: Int) {
+  require map.size() <= max_entries
+
+  claim never panics
+  claim terminates
+
+  map.rebook(position, key, width)
 }
 
 pub fn remove_returns(edit map: CircleMap<Int>, key: Int) {
