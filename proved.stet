@@ -89,7 +89,6 @@ pub fn rebooking_in_place_changes_nothing(edit map: CircleMap<Int>, position: In
     map.get(key) == (old map).get(key) and map.stretch_at(key) == (old map).stretch_at(key)
   } by {
     (old map).entry_is_whole(position, key)
-    (old map).entry_is_whole(position, own.start)
     map.entry_is_whole(own.start, key)
   }
 

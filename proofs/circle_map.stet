@@ -225,8 +225,6 @@ proof fn CircleMap.keys_bound_the_gaps(self, keys: [Int], gaps: [Arc]) {
   claim every gap in gaps { @is_gap(gap) }
   claim gaps.map(gap => gap.start) == keys
 
-  prove every at in 0..gaps.size { @is_gap(gaps[at]) }
-
   if gaps.size > 0 { lengths_add_up(gaps[..gaps.size - 1], keys) }
   prove if @at_or_next(0) is some(entry) { @is_key(entry.key) and keys.has(entry.key) }
 }

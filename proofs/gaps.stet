@@ -163,7 +163,6 @@ proof fn CircleMap.gap_is_indexed(self, arc: Arc) {
     prove every key in 0..@period() {
       if @is_key(key) { not (0 < @distance(arc.start, key) < arc.length) }
     } by {
-      @key_has_its_slot(key)
       @frame.keeps_stride(last, key)
       prove @free_count(arc) < @frame.circle.stride(last, key, :clockwise)
     }

@@ -70,6 +70,7 @@ proof fn Slots.is_reached_in_order(
 
   claim @circle.reach(start, a, direction) < @circle.reach(start, b, direction)
 
+  // Neither reaches past the other's start.
   @are_apart(a, b)
 }
 
@@ -86,8 +87,6 @@ proof fn Slots.lengthened_arc_has_the_starts(
   require @is_sweep_of_starts(entries, origin, length, direction)
 
   claim @is_sweep(entries, start, count, direction)
-
-  prove every entry in entries { @circle.reach(start, stretch_of(entry), direction) < count }
 
   prove every j in 0..entries.size {
     every i in 0..j {
