@@ -29,7 +29,7 @@ fn main() {
 demo/main.stet is a longer program to start from.
 
 ## A weekly rota
-`put` makes an entry of width 1, and `book` makes one of any width. Here the positions are the 168 hours of a week, from the start of Monday.
+`put` makes an entry of width 1, `book` makes one of any width, and `rebook` moves or resizes one. Here the positions are the 168 hours of a week, from the start of Monday.
 
 ```stet
 import local/circle_map { CircleMap }
@@ -59,7 +59,10 @@ fn main() {
     Console.print("Di starts at hour {key}")
   }
 
-  // Prints "the longest break is 101 hours, from hour 65".
+  // Ben stays an hour longer. If this were refused, his shift would be left as it was.
+  rota.rebook(2 * day + 9, 2 * day + 9, 9)
+
+  // Prints "the longest break is 100 hours, from hour 66".
   if rota.widest_gap() is some(gap) and rota.free_part(gap.start) is some(free) {
     Console.print("the longest break is {free.count} hours, from hour {free.start}")
   }
@@ -73,6 +76,7 @@ Any Int is a key, and the keys that come back are from 0 to period - 1. Clockwis
 |-|-|
 | `CircleMap<V>.new(period)`, `.of_pairs(period, pairs)` | Makes a map. The period is at least 1, and each pair has width 1. |
 | `book(key, width, value)` | Adds an entry that covers `width` positions, clockwise from `key`. It fails with `:bad_width` unless that's from 1 to the period, or else with `:clash(key)`, which names the entry that covers the first taken position. A failure changes nothing. |
+| `rebook(position, key, width)` | Moves or resizes the entry that covers `position`, so that it covers `width` positions from `key`, which may include its old ones. It keeps its value. It fails with `:no_entry` if the position is free, or else with `:bad_width` or `:clash(key)` as `book` does, though only another entry can clash. A failure changes nothing. |
 | `find_room(start, width, direction)` | Returns the first key at which `book` would take that width, on going once round from `start`, which is tried first. It's none if there's no such key. The booking runs clockwise, whichever way the search goes. |
 | `put(key, value)` | Replaces the value that covers `key` and returns it, and that entry keeps its key and width. At a free position, it adds an entry of width 1 and returns none. |
 | `remove(key)` | Removes the whole entry that covers `key`. Returns its value, or none. |
@@ -99,14 +103,15 @@ An entry is an `Entry { key, width, value }`, whose value is borrowed from the m
 A period below 1 or a negative length is the caller's mistake, and panics. Check a number from outside with `Period.of(n)` or `Distance.of(n)`.
 
 ## Speed
-Memory depends on the number of entries, and no cost depends on a width or the period. A search, the start of an arc, `free_part`, `widest_gap` and `covering_arc` take logarithmic time, and `gaps` takes linear time. `find_room` makes one search for each entry that it steps over, and if nothing fits it says so in logarithmic time. `book`, `put` and `remove` edit the entries and an index of the gaps, each of which is a `sorted.SortedMap`.
+Memory depends on the number of entries, and no cost depends on a width, the period or how far an entry is moved. A search, the start of an arc, `free_part`, `widest_gap` and `covering_arc` take logarithmic time, and `gaps` takes linear time. `find_room` makes one search for each entry that it steps over, and if nothing fits it says so in logarithmic time. `book`, `put` and `remove` edit the entries and an index of the gaps, each of which is a `sorted.SortedMap`. `rebook` makes a few searches, a removal and a booking.
 
-With a million random keys, bench/main.stet took about 5 µs for a `book`, a `put` or a `remove`, 1 µs for a search, 2 µs to find room close by, 0.2 µs for `widest_gap`, 10 ns to rotate and mirror, and 80 MB in all.
+With a million random keys, bench/main.stet took about 5 µs for a `book`, a `put` or a `remove`, 14 µs for a `rebook`, 1 µs for a search, 2 µs to find room close by, 0.2 µs for `widest_gap`, 10 ns to rotate and mirror, and 80 MB in all.
 
 ## What's proved
 - Two keys are the same exactly when they differ by whole periods. No position is covered by two entries, and each position that an entry covers gives its value.
 - `put`, `remove` and `update` change the entry that covers the given key and no other. A `put` or an `update` keeps its key and width, and a removal frees all of it. `of_pairs` has just the keys that it's given, each with its last value and a width of 1.
 - `book` succeeds exactly when the width is from 1 to the period and all of the positions are free, and then adds just that entry. Otherwise it changes nothing, and fails as described above.
+- `rebook` succeeds exactly when an entry covers the position, the width is from 1 to the period and no other entry covers any of the new positions. The entry then has just that key and width, and the value that it had. The positions that it gave up are free, and no other entry changes. Otherwise it changes nothing, and fails as described above. Giving an entry its own key and width succeeds, and every position keeps its entry.
 - A key that `find_room` offers can be booked, no key before it can, and it returns none only if no key can.
 - `at_or_next` and `next` skip no entry, and `nearest` returns the one with the closest covered position, with a tie going clockwise.
 - `arc`, `sweep` and `iter` give every entry that covers a position in their range once, in the order first met, and no other.
@@ -115,7 +120,7 @@ With a million random keys, bench/main.stet took about 5 µs for a `book`, a `pu
 - `covering_arc` is the rest of the circle from that gap's free part, and its ends are covered positions from 0 to period - 1. It holds every covered position, and no shorter arc does. Of equal ones, it's the first to end in an entry whose key is at `ties_from` or clockwise of it.
 - `rotate` and `mirror` move every entry as described, and keep its width. Rotating the map and a query together rotates the answer of each search, each iterator, `find_room`, `free_part`, `widest_gap` and `covering_arc`, whose query is `ties_from`. `gaps` lists the same gaps, rotated, though another may now come first (proved.stet).
 - The package's own arithmetic never overflows, for any key, width, period, rotation or axis, and every call ends.
-- No call with valid arguments panics, short of running out of memory, and any width is a valid argument. For `book`, `put` and `remove`, that's proved up to 2^47 entries. It isn't proved for `of_pairs`, which only calls `new` and `put`.
+- No call with valid arguments panics, short of running out of memory, and any width is a valid argument. For `book`, `rebook`, `put` and `remove`, that's proved up to 2^47 entries. It isn't proved for `of_pairs`, which only calls `new` and `put`.
 
 The one call of `panic` that `stet add` reports is a SortedMap's limit of 2^48 entries, which would take petabytes of memory to reach.
 
@@ -127,7 +132,9 @@ The one call of `panic` that `stet add` reports is a SortedMap's limit of 2^48 e
 - The defaults in the table above, and an `update` that edits a value some other way.
 - That `rotate`, `mirror`, `widest_gap`, `covering_arc`, `put`, `remove`, the searches and the start of an iterator don't visit every entry. test/large_map.stet calls each half a million times on a map of as many keys, and fails if that takes over a minute. That part normally takes about 8 seconds.
 - That `book`, `free_part` and a `find_room` that finds nothing don't either, and that no cost grows with a width. The script gives those another minute, on half a million entries that each cover trillions of positions.
+- That `rebook` doesn't visit every entry, and that its cost doesn't grow with a width or the distance moved. The script gives it a third minute, to move each of those entries past some 100,000 others and lengthen it.
+- That `rebook` keeps a value that can't be copied, and doesn't run its cleanup.
 - That `of_pairs` doesn't panic or slow down on a long list. The script gives it a million pairs, within the first minute.
 - That a map whose widths are all 1 answers as it did before entries had widths. It's compared with the slow model from that time, which is unchanged.
 
-The tests also compare each query with a slow model that has widths: after random changes on circles up to the largest period, and for every way to book a circle of up to 5 positions. The other figures under Speed are only measured.
+The tests also compare each query with a slow model that has widths: after random changes on circles up to the largest period, and for every way to book a circle of up to 5 positions and then rebook one entry. The other figures under Speed are only measured.
