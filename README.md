@@ -75,7 +75,7 @@ Any Int is a key, and the keys that come back are from 0 to period - 1. Clockwis
 | Call | What it does |
 |-|-|
 | `CircleMap<V>.new(period)`, `.of_pairs(period, pairs)` | Makes a map. The period is at least 1, and each pair has width 1. |
-| `book(key, width, value)` | Adds an entry that covers `width` positions, clockwise from `key`. It fails with `:bad_width` unless that's from 1 to the period, or else with `:clash(key)`, which names the entry that covers the first taken position. A failure changes nothing. |
+| `book(key, width, value)` | Adds an entry that covers `width` positions, clockwise from `key`. It fails with `:bad_width` unless that's from 1 to the period, or else with `:clash(key)`, which names the entry that covers the first taken position. A failure leaves the map as it was, and drops `value`. |
 | `rebook(position, key, width)` | Moves or resizes the entry that covers `position`, so that it covers `width` positions from `key`, which may include its old ones. It keeps its value. It fails with `:no_entry` if the position is free, or else with `:bad_width` or `:clash(key)` as `book` does, though only another entry can clash. A failure changes nothing. |
 | `find_room(start, width, direction)` | Returns the first key at which `book` would take that width, on going once round from `start`, which is tried first. It's none if there's no such key. The booking runs clockwise, whichever way the search goes. |
 | `put(key, value)` | Replaces the value that covers `key` and returns it, and that entry keeps its key and width. At a free position, it adds an entry of width 1 and returns none. |
@@ -110,23 +110,26 @@ With a million random keys, bench/main.stet took about 5 µs for a `book`, a `pu
 ## What's proved
 - Two keys are the same exactly when they differ by whole periods. No position is covered by two entries, and each position that an entry covers gives its value.
 - `put`, `remove` and `update` change the entry that covers the given key and no other. A `put` or an `update` keeps its key and width, and a removal frees all of it. `of_pairs` has just the keys that it's given, each with its last value and a width of 1.
-- `book` succeeds exactly when the width is from 1 to the period and all of the positions are free, and then adds just that entry. Otherwise it changes nothing, and fails as described above.
+- `book` succeeds exactly when the width is from 1 to the period and all of the positions are free, and then adds just that entry. Otherwise it leaves the map as it was, and fails as described above.
 - `rebook` succeeds exactly when an entry covers the position, the width is from 1 to the period and no other entry covers any of the new positions. The entry then has just that key and width, and the value that it had. The positions that it gave up are free, and no other entry changes. Otherwise it changes nothing, and fails as described above. Giving an entry its own key and width succeeds, and every position keeps its entry.
 - A key that `find_room` offers can be booked, no key before it can, and it returns none only if no key can.
 - `at_or_next` and `next` skip no entry, and `nearest` returns the one with the closest covered position, with a tie going clockwise.
 - `arc`, `sweep` and `iter` give every entry that covers a position in their range once, in the order first met, and no other.
 - `gaps` gives the gap after each key, in order, and `free_part` gives just a gap's uncovered positions. In a nonempty map the gaps add up to exactly one period, and so do the widths and the free positions.
 - `widest_gap` is a gap with no key inside it, none has more free positions, and a tie goes as described above.
-- `covering_arc` is the rest of the circle from that gap's free part, and its ends are covered positions from 0 to period - 1. It holds every covered position, and no shorter arc does. Of equal ones, it's the first to end in an entry whose key is at `ties_from` or clockwise of it.
-- `rotate` and `mirror` move every entry as described, and keep its width. Rotating the map and a query together rotates the answer of each search, each iterator, `find_room`, `free_part`, `widest_gap` and `covering_arc`, whose query is `ties_from`. `gaps` lists the same gaps, rotated, though another may now come first (proved.stet).
+- `covering_arc` holds every covered position, and no shorter arc does. It's the whole circle except for the free part of `widest_gap`, so a tie goes the same way. Its ends are covered positions, from 0 to period - 1.
+- `rotate` and `mirror` move every entry as described, and keep its width.
+- Rotating the map and a query together rotates the answer. That holds for each search, each iterator, `find_room` and `free_part`, and for `widest_gap` and `covering_arc` if `ties_from` is rotated too. `gaps` lists the same gaps, rotated, though another may now come first.
 - The package's own arithmetic never overflows, for any key, width, period, rotation or axis, and every call ends.
 - No call with valid arguments panics, short of running out of memory, and any width is a valid argument. For `book`, `rebook`, `put` and `remove`, that's proved up to 2^47 entries. It isn't proved for `of_pairs`, which only calls `new` and `put`.
 
 The one call of `panic` that `stet add` reports is a SortedMap's limit of 2^48 entries, which would take petabytes of memory to reach.
 
-**Where the proofs stop.** They're checked for maps of Int, with an `update` that overwrites the value. The claims on the calls that the demo makes are also checked for Text. They rely on the claims of Stet's `sorted` library.
+**Where the proofs stop.** They're checked for maps whose values are Ints, with an `update` that overwrites the value. The claims on the calls that the demo makes are also checked for Text values. They rely on the claims of Stet's `sorted` library.
 
-`stet prove` prints "Not proved, since this program doesn't build their code" for the invariants in `of_pairs` and `find_room`. It does that if any one program here, such as the demo, doesn't call the function. They're proved with the package, and a false one fails the run.
+They don't carry over to your own program. Its `stet release` has to prove again that the package's run-time checks never fail, and at present it can't, so **a program that uses the map builds and runs, but can't be released** (bug 1 in REVIEWS.md).
+
+In this folder, `stet prove` prints "Not proved, since this program doesn't build their code" for the loops in `of_pairs` and `find_room`. That only means that a program here, such as the demo, doesn't call them. Both are proved with the package itself.
 
 ## What's only tested
 - The defaults in the table above, and an `update` that edits a value some other way.
