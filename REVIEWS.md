@@ -21,7 +21,7 @@ FAILED: 15 errors. Nothing was built.
 ```
 
 - The errors were at circle_map.stet 294, 295, 326, 500, 502, 503 and 521, ring.stet 58, 59, 60, 78, 81 and 82, and slots.stet 50 and 123.
-- README.md's compass example fails with 12 errors, and a program that only calls `new`, `put` and `size` on a map of Int fails with 5. One that books and rebooks failed with each of eight types of value, including Int and Text.
+- README.md's compass example fails with 12 errors, and a program that only calls `new`, `put` and `size` on a map of Int fails with 5. One that books and rebooks failed with each of nine types of value, including Int and Text.
 - It used to work. The compass example is released with the package at d2a0622 or f41aed1, which are before entries had widths. It's refused at 55b03ba, which is before `rebook`.
 - Nothing warns of it sooner. In the user's project, `stet check`, `run`, `build`, `prove` and `prove deps` all pass, and so does the package's own `stet release`.
 - Neither running `stet prove deps` first nor marking the package `trusted` gets round it.
