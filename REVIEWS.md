@@ -39,3 +39,32 @@ All of it was run from separate projects that had added the package.
 - Rebooking values of other types: optionals that hold none, `()`, NaN, records, maps inside maps, and one that can't be copied, whose cleanup ran just once. A copy of a map stayed separate from the original.
 - Times on 1,000 to 2 million entries, with widths of 2 and of 2 trillion, and with every gap tied. A `rebook` took under 2 µs whatever the width or the distance, and didn't copy an 80 MB value. `of_pairs` took 1.2 s for 3 million pairs.
 - Both of README.md's examples print what they say.
+
+## 2027-01-07, at d7a9d82
+This looked where the review above didn't. No new bug was found, and no wrong answer, lost entry or unexpected panic was seen.
+
+**Bug 1 above is still open, and it stops libraries too.** README.md's rota still fails with 15 errors. A package with one `export fn` that calls `new`, `put` and `widest_gap` passes its own `stet release`, but `stet release FILE --lib python -o DIR` fails with 9 errors inside this package, and so does `--lib js`. Try those with the fix.
+
+### For the owner to decide
+- **A user can't prove that offered room can be booked on a map of Text, though they can on a map of Int.** In a project that's set up as in bug 1, with a `main` that calls this function, `stet prove` fails:
+
+  ```stet
+  fn add_shift(edit rota: CircleMap<Text>, width: Int) {
+    claim succeeds
+
+    if rota.find_room(0, width) is some(key) { rota.book(key, width, "Ana") }
+  }
+  ```
+
+  It says "the proof obligation on gap_index.stet:100 isn't proved", which is a line in this package. It fails in the same way for Bool and for a record. It doesn't help to add `--thorough`, to run `stet prove deps` first or to copy in proofs/found/. Simple claims on `put`, `book`, `rebook`, `remove`, `nearest` and `widest_gap` were proved for all four types. README.md says that the proofs are checked for Ints and don't carry over, so this isn't counted as a bug. But the claim is rule 4 in NOTES.md, and README.md's own rota holds Text. Should it be provable?
+- **A map can't be saved as JSON, compared with `==` or printed,** and `trace` shows only `CircleMap { .. }`. To save a rota, a user has to write out the period and the entries, and `book` each one again, since `of_pairs` takes no widths. The spec doesn't ask for these. Are they wanted?
+
+### What was tried
+All of it was run from separate projects that had added the package.
+- **Other targets.** The same 300,000 random calls were run in a JavaScript build, a WebAssembly build and a native library called from Python, and all matched a new model. They had periods up to the largest Int, including ones on both sides of 2^53, copies of half-used iterators, and `next` on finished ones.
+- **The order of changes.** Maps of 10 million entries were filled upward, downward, from both ends, with shrinking gaps and while mirrored, and then emptied in order. A `book` or a `remove` averaged about 1 µs or less in each order. In JavaScript and in unoptimized builds, costs grew little from 1,000 to 500,000 entries.
+- **Memory.** Forty maps that each shrank from 500,000 entries to 1,000, followed by 20 million rounds of removing, booking, being refused and rebooking, peaked at 33 MB. A million maps of five entries took 508 MB.
+- **Ways to hold a map.** These all worked: as a constant, inside its own value type, with 64 KB arrays as values, and shared by 2,000 tasks that competed for 1,000 places.
+- **Misuse.** Using a borrowed value or an iterator after a change doesn't compile, nor does reading the map or failing inside `update`, or storing a `must finish` value. A period below 1 and a negative length panic, as README.md says.
+
+A web page and a server that use the map weren't tried.
