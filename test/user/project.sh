@@ -53,3 +53,8 @@ expect_release() {
   quietly stet release
   expect_output "$(printf '%s\n' "$@")" out/main
 }
+
+# Lists each KIND that store_values takes.
+value_kinds() {
+  for file in "$package"/test/user/values/*.stet.in; do basename "$file" .stet.in; done
+}
