@@ -123,11 +123,9 @@ With a million random keys, bench/main.stet took about 5 µs for a `book`, a `pu
 - The package's own arithmetic never overflows, for any key, width, period, rotation or axis, and every call ends.
 - No call with valid arguments panics, short of running out of memory, and any width is a valid argument. For `book`, `rebook`, `put` and `remove`, that's proved up to 2^47 entries. It isn't proved for `of_pairs`, which only calls `new` and `put`.
 
-The one call of `panic` that `stet add` reports is a SortedMap's limit of 2^48 entries, which would take petabytes of memory to reach.
+The one call of `panic` that `stet add` reports is a SortedMap's limit of 2^48 entries, which would take petabytes of memory to reach. It also reports guards that could panic and loops that may not terminate, since it doesn't use the package's claims. The proofs above rule those out.
 
 **Where the proofs stop.** They're checked for maps whose values are Ints, with an `update` that overwrites the value. The claims on the calls that the demo makes are also checked for Text values. They rely on the claims of Stet's `sorted` library.
-
-They don't carry over to your own program. Its `stet release` has to prove again that the package's run-time checks never fail, and at present it can't, so **a program that uses the map builds and runs, but can't be released** (bug 1 in REVIEWS.md).
 
 In this folder, `stet prove` prints "Not proved, since this program doesn't build their code" for the loops in `of_pairs` and `find_room`. That only means that a program here, such as the demo, doesn't call them. Both are proved with the package itself.
 

@@ -4,10 +4,8 @@
 // returns is always from 0 to period - 1. An entry covers one or more positions, clockwise from its
 // key, and no position is covered by two entries.
 
+// The package's `must` lines are in proved.stet.
 pub module
-
-must only panic explicitly
-must terminate
 
 part proofs/circle_map, proofs/gaps, proofs/room
 
@@ -233,6 +231,7 @@ fn CircleMap.first_clash(self, key: Int, width: Int) -> Stretch? {
   proved require 1 <= width <= @period()
 
   claim (result is none) == @has_room(key, width)
+  claim if result is some(taken) { @frame.circle.has_stretch(taken) }
   claim if result is some(taken) {
     @is_entry(taken)
       and @is_first_from(key, taken, :clockwise)
@@ -299,6 +298,7 @@ pub fn CircleMap.rebook(edit self, position: Int, key: Int, width: Int) fails Re
 fn CircleMap.first_other(self, key: Int, own: Stretch) -> Stretch? {
   proved require @is_entry(own)
 
+  claim if result is some(other) { @frame.circle.has_stretch(other) }
   claim if result is some(other) {
     @is_entry(other) and @is_first_other(key, own, other)
   } else {
@@ -319,6 +319,7 @@ pub fn CircleMap.at_or_next(self, key: Int, direction: Direction = :clockwise) -
   claim (result is none) == @is_empty()
   claim if result is some(entry) { @holds(entry) }
   claim if result is some(entry) { @is_first_from(key, entry.stretch(), direction) }
+  claim if result is some(entry) { 0 <= entry.key < @period() and 1 <= entry.width <= @period() }
 
   found = try @ring.slots.seek(@frame.slot_of(key), @frame.slot_direction(direction))
   proof @entry_is_held(found)
@@ -516,6 +517,7 @@ fn CircleMap.widest_by_last_position(self, origin: Int) -> Arc? {
 
 fn CircleMap.find_stretch(self, key: Int) -> Stretch? {
   claim result == @stretch_at(key)
+  claim if result is some(stretch) { @frame.circle.has_stretch(stretch) }
 
   proof @key_has_its_slot(key)
   @frame.keys_of(stretch_of(try @ring.slots.find(@frame.slot_of(key))))

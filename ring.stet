@@ -44,7 +44,7 @@ pub fn Ring.put(edit self, slot: Int, take value: V) -> V? {
   none
 }
 
-pub fn Ring.insert(edit self, stretch: Stretch, take value: V) {
+internal fn Ring.insert(edit self, stretch: Stretch, take value: V) {
   require @slots.circle.has_stretch(stretch)
   proved require @slots.is_free(stretch)
 

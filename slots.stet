@@ -1,4 +1,7 @@
 // Values that each cover a stretch of numbered slots around a circle, and never overlap.
+//
+// A function that has a `proved require` is `internal`, here and in ring.stet. If it were `pub`,
+// each user's release would have to prove its calls again.
 
 part proofs/slots
 
@@ -77,7 +80,7 @@ pub fn Slots.update(edit self, slot: Int, change: fn(edit V)) -> Bool {
 }
 
 // Stores a value in a stretch that's free, or in place of the one that has just that stretch.
-pub fn Slots.put(edit self, stretch: Stretch, take value: V) -> V? {
+internal fn Slots.put(edit self, stretch: Stretch, take value: V) -> V? {
   proved require @has_stretch(stretch) or @is_free(stretch)
 
   claim identical(result, (old self).value_at(stretch.start))
@@ -95,7 +98,7 @@ pub fn Slots.put(edit self, stretch: Stretch, take value: V) -> V? {
   take booking.value
 }
 
-pub fn Slots.remove(edit self, stretch: Stretch) -> V? {
+internal fn Slots.remove(edit self, stretch: Stretch) -> V? {
   proved require @has_stretch(stretch)
 
   claim identical(result, (old self).value_at(stretch.start)) and @size() == (old self).size() - 1
@@ -112,7 +115,7 @@ pub fn Slots.remove(edit self, stretch: Stretch) -> V? {
 
 // Returns the first covered slot past a free stretch. If there's none, it's the slot at which a
 // whole turn comes back to that stretch.
-pub fn Slots.neighbor(self, free: Stretch, direction: Direction) -> Int {
+internal fn Slots.neighbor(self, free: Stretch, direction: Direction) -> Int {
   require @circle.has_stretch(free)
   proved require @is_free(free)
 

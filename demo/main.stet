@@ -1,5 +1,7 @@
 // A boat keeps the bearings of what it can see, in degrees clockwise from its bow.
 
+must only panic explicitly
+
 import circle_map { CircleMap }
 
 fn report(sights: CircleMap<Text>) {
