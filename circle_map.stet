@@ -228,7 +228,7 @@ pub fn CircleMap.find_room(
 
 // Returns the stretch of the first entry that covers any of the `width` positions from `key`.
 fn CircleMap.first_clash(self, key: Int, width: Int) -> Stretch? {
-  proved require 1 <= width <= @period()
+  proved require 1 <= width <= @frame.circle.period
 
   claim (result is none) == @has_room(key, width)
   claim if result is some(taken) { @frame.circle.has_stretch(taken) }
@@ -296,12 +296,12 @@ pub fn CircleMap.rebook(edit self, position: Int, key: Int, width: Int) fails Re
 
 // Returns the stretch of the first entry besides `own` that's met, on going clockwise from `key`.
 fn CircleMap.first_other(self, key: Int, own: Stretch) -> Stretch? {
-  proved require @is_entry(own)
-
   claim if result is some(other) { @frame.circle.has_stretch(other) }
-  claim if result is some(other) {
+  claim if @is_entry(own) and result is some(other) {
     @is_entry(other) and @is_first_other(key, own, other)
-  } else {
+  }
+
+  claim if @is_entry(own) and result is none {
     every other: Int {
       if @has(other) { @covers(own, other) }
     }

@@ -1,7 +1,9 @@
 // Values that each cover a stretch of numbered slots around a circle, and never overlap.
 //
 // A function that has a `proved require` is `internal`, here and in ring.stet. If it were `pub`,
-// each user's release would have to prove its calls again.
+// each user's release would have to prove its calls again. Nor may its condition call an ordinary
+// function, even through a spec function. A user's project doesn't take such a call to return, and
+// then can't use the package's claims to meet a `must` line.
 
 part proofs/slots
 
@@ -81,7 +83,7 @@ pub fn Slots.update(edit self, slot: Int, change: fn(edit V)) -> Bool {
 
 // Stores a value in a stretch that's free, or in place of the one that has just that stretch.
 internal fn Slots.put(edit self, stretch: Stretch, take value: V) -> V? {
-  proved require @has_stretch(stretch) or @is_free(stretch)
+  proved require @stretch_at(stretch.start) == stretch or @is_free(stretch)
 
   claim identical(result, (old self).value_at(stretch.start))
   claim @size() == (old self).size() + if result is none { 1 } else { 0 }
@@ -99,7 +101,7 @@ internal fn Slots.put(edit self, stretch: Stretch, take value: V) -> V? {
 }
 
 internal fn Slots.remove(edit self, stretch: Stretch) -> V? {
-  proved require @has_stretch(stretch)
+  proved require @stretch_at(stretch.start) == stretch
 
   claim identical(result, (old self).value_at(stretch.start)) and @size() == (old self).size() - 1
   claim @differs_only_in(old self, stretch) and @is_free(stretch)
@@ -245,7 +247,7 @@ pub spec fn Slots.has_stretch(self, stretch: Stretch) -> Bool {
   @bookings.get(stretch.start) is some(booking) and booking.width == stretch.width
 }
 
-// The stretch of the entry that covers a slot.
+// The stretch of the entry that covers a slot. A `proved require` uses it, so it calls no code.
 pub spec fn Slots.stretch_at(self, slot: Int) -> Stretch? {
   opaque
 
@@ -264,9 +266,9 @@ pub spec fn Slots.stretch_at(self, slot: Int) -> Stretch? {
 
   claim result is none or @size() > 0
 
-  if not @circle.has(slot) { return none }
+  if not (0 <= slot < @circle.period) { return none }
   @bookings.entries()
-    .map(entry => stretch_of(entry))
+    .map(entry => Stretch { start: entry.key, width: entry.value.width })
     .first_where(stretch => @circle.covers(stretch, slot))
 }
 
@@ -303,10 +305,13 @@ pub spec fn Slots.is_filled(self, stretch: Stretch, value: V) -> Bool {
   }
 }
 
+// A `proved require` uses this, so it calls no code.
 pub spec fn Slots.is_free(self, stretch: Stretch) -> Bool {
-  @circle.has_stretch(stretch) and every slot in 0..@circle.period {
-    if @circle.covers(stretch, slot) { @stretch_at(slot) is none }
-  }
+  0 <= stretch.start < @circle.period
+    and 1 <= stretch.width <= @circle.period
+    and every slot in 0..@circle.period {
+      if @circle.covers(stretch, slot) { @stretch_at(slot) is none }
+    }
 }
 
 // Whether an entry ends at `start`, on going in a direction, and `end` is the next covered slot.
