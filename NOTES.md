@@ -20,3 +20,4 @@
 14. A rebooking moves or resizes one entry. It succeeds exactly when an entry covers the given position, the width is from 1 to the period, and no other entry covers any of the new stretch. The entry then has exactly the key and width that were asked for, and the value that it had, and the positions that it gave up are free.
 15. A rebooking that's refused leaves the map exactly as it was.
 16. Using the map never stops a program or a library from being released, whichever calls it makes and whatever values it stores. That takes no extra step, setting or permission.
+17. A user can prove that offered room can be booked, with no help, whatever values the map stores.

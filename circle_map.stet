@@ -70,7 +70,9 @@ pub fn CircleMap.of_pairs(period: Period, take pairs: List<(Int, V)>) -> CircleM
   for at, (key, value) in take pairs {
     invariant map.period() == period and map.is_map_of((old pairs)[..at])
 
+    spec before = map
     _ = map.put(key, value)
+    proof map.pair_is_added(before, old pairs, at)
   }
 
   map

@@ -97,8 +97,9 @@ pub spec fn GapIndex.has(self, start: Int, end: Int) -> Bool {
 
   claim if result { @circle.has(start) and @circle.has(end) }
 
-  @circle.has(start)
-    and @circle.has(end)
+  // Numbers here have no limit, and a user's project may fail to show that they fit `@circle.has`.
+  0 <= start < @circle.period
+    and 0 <= end < @circle.period
     and @gaps.has((@circle.stride(start, end, :clockwise), start))
 }
 

@@ -126,6 +126,37 @@ proof fn CircleMap.change_is_kept(self, before: CircleMap<V>, key: Int) {
   @changed_slots_are_kept(before, before.slots_for(key))
 }
 
+// While every width is 1, a `put` changes just one position.
+proof fn CircleMap.pair_is_added(self, before: CircleMap<V>, pairs: [(Int, V)], at: Int) {
+  spec key = pairs[at].0
+
+  require 0 <= at < pairs.size, before.is_map_of(pairs[..at]), @differs_only_at(before, key)
+  require identical(@get(key), some(pairs[at].1)), @stretch_at(key) == before.stretch_for(key)
+
+  claim @is_map_of(pairs[..at + 1])
+
+  prove before.stretch_for(key) == Stretch { start: @wrap(key), width: 1 }
+  prove every other: Int {
+    if @wrap(other) == @wrap(key) {
+      identical(@get(other), @get(key)) and @stretch_at(other) == @stretch_at(key)
+    } else {
+      identical(@get(other), before.get(other)) and @stretch_at(other) == before.stretch_at(other)
+    }
+  }
+
+  prove every other: Int {
+    @has(other) == (before.has(other) or @wrap(other) == @wrap(key))
+  }
+
+  prove every other: Int {
+    @has(other) == any pair in pairs[..at + 1] { @wrap(pair.0) == @wrap(other) }
+  }
+
+  prove every other: Int {
+    if @stretch_at(other) is some(stretch) { stretch.width == 1 }
+  }
+}
+
 proof fn CircleMap.is_free_in_slots(self, slots: Stretch) {
   require @frame.circle.has_stretch(slots)
 

@@ -194,10 +194,23 @@ proof fn CircleMap.order_is_kept(self, a: Arc, b: Arc, origin: Int) {
     @frame.slot_direction(:clockwise),
   )
 
-  @gap_is_indexed(a)
-  @gap_is_indexed(b)
-  @frame.keeps_distance(origin, @last_in(a), :clockwise)
-  @frame.keeps_distance(origin, @last_in(b), :clockwise)
+  @rank_is_kept(a, origin)
+  @rank_is_kept(b, origin)
+}
+
+// The index has a gap's own measures of how wide it is and how soon it's met.
+proof fn CircleMap.rank_is_kept(self, gap: Arc, origin: Int) {
+  require @is_between_keys(gap)
+
+  spec slots = @slots_around(gap)
+  spec direction = @frame.slot_direction(:clockwise)
+
+  claim @ring.gaps.circle.stride(slots.0, slots.1, direction) == @free_count(gap) + 1
+  claim @ring.gaps.circle.distance(@frame.slot_of(origin), slots.0, direction)
+    == @distance(origin, @last_in(gap))
+
+  @gap_is_indexed(gap)
+  @frame.keeps_distance(origin, @last_in(gap), :clockwise)
 }
 
 // Entries end in the order that they start, except for one that `ties_from` is partway through.
@@ -368,8 +381,17 @@ proof fn CircleMap.tied_arc_ends_at_a_gap(self, widest: Arc, gap: Arc, ties_from
 
   @gap_begins_with_its_entry(gap)
   spec past = @frame.circle.advance(@wrap(end), 1, :clockwise)
+  spec entry = @stretch_for(gap.start)
+  spec offset = @distance(gap.start, end)
   prove @has(gap.end) and @distance(gap.end, end) <= @period() - 1 - @free_count(widest)
+  prove @distance(gap.end, end) == @period() - gap.length + offset
+  prove offset < entry.width
+  prove @covers(entry, end)
+  @entry_is_whole(gap.start, end)
+  prove @stretch_for(end) == entry
+  prove @distance(past, end) == @period() - 1
   prove not @has(past) or @free_count(widest) == 0
-  prove @covers(@stretch_for(gap.start), end)
+  prove offset + 1 == entry.width or @distance(gap.start, past) == offset + 1
+  prove offset + 1 == entry.width or @has(past)
   prove @free_count(gap) == @free_count(widest)
 }
