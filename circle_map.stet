@@ -505,6 +505,8 @@ fn CircleMap.widest_by_last_position(self, origin: Int) -> Arc? {
   start = (try @find_stretch(@frame.key_of(slots.0))).start
   end = @frame.key_of(slots.1)
   widest = Arc { start, end, length: @frame.circle.gap_length(start, end) }
+
+  // The gap between these keys is the one that the index gave.
   prove @is_between_keys(widest) and @slots_around(widest) == slots
   proof @gap_is_indexed(widest)
   prove every gap: Arc {

@@ -135,6 +135,7 @@ proof fn CircleMap.pair_is_added(self, before: CircleMap<V>, pairs: [(Int, V)], 
 
   claim @is_map_of(pairs[..at + 1])
 
+  // Whether or not the key was there, the `put` acted on its position alone.
   prove before.stretch_for(key) == Stretch { start: @wrap(key), width: 1 }
   prove every other: Int {
     if @wrap(other) == @wrap(key) {
@@ -142,10 +143,6 @@ proof fn CircleMap.pair_is_added(self, before: CircleMap<V>, pairs: [(Int, V)], 
     } else {
       identical(@get(other), before.get(other)) and @stretch_at(other) == before.stretch_at(other)
     }
-  }
-
-  prove every other: Int {
-    @has(other) == (before.has(other) or @wrap(other) == @wrap(key))
   }
 
   prove every other: Int {

@@ -385,13 +385,17 @@ proof fn CircleMap.tied_arc_ends_at_a_gap(self, widest: Arc, gap: Arc, ties_from
   spec offset = @distance(gap.start, end)
   prove @has(gap.end) and @distance(gap.end, end) <= @period() - 1 - @free_count(widest)
   prove @distance(gap.end, end) == @period() - gap.length + offset
+
+  // The arc is too short to reach the free part, so it ends in the gap's entry.
   prove offset < entry.width
   prove @covers(entry, end)
   @entry_is_whole(gap.start, end)
-  prove @stretch_for(end) == entry
   prove @distance(past, end) == @period() - 1
+
+  // The position past its end is only covered if the whole circle is.
   prove not @has(past) or @free_count(widest) == 0
   prove offset + 1 == entry.width or @distance(gap.start, past) == offset + 1
-  prove offset + 1 == entry.width or @has(past)
+
+  // So it leaves out just this gap's free part, which ties with the widest.
   prove @free_count(gap) == @free_count(widest)
 }
