@@ -1,7 +1,7 @@
 # Notes
 
 ## Open questions about the spec
-- **What if an entry is moved or resized onto another?** The ticket gives two reasons to refuse the call, and this isn't one of them. But to succeed, it would have to cover a position twice (rule 2), trim or remove the other entry (rule 1), or give less than was asked for (rule 14). So `rebook` refuses it too, after those two reasons, with a `:clash` that names the other entry as `book` does. To displace an entry, the caller removes it first.
+- **Does rule 16 cover a program that says `must not panic`?** Today one that adds, moves or removes an entry is refused, as is any that adds to a `sorted.SortedMap`, since that panics at 2^48 entries. To pass, the map would need a tree of its own, or a limit on its size at which `put` could fail, which would change its calls. README.md tells such a user to write `must only panic explicitly`.
 
 ## Rules that must always hold
 1. Keys that differ by whole periods are the same key, and changing one entry leaves the others alone.
@@ -18,6 +18,6 @@
 12. Rotating and mirroring take constant time, and the widest gap is always at hand. No search, booking, rebooking, put or removal visits every entry, except a search for room that succeeds. No cost grows with a width, the period or the distance that an entry is moved.
 13. No call hangs, and none with valid arguments panics on a map that fits in memory. Any width is a valid argument.
 14. A rebooking moves or resizes one entry. It succeeds exactly when an entry covers the given position, the width is from 1 to the period, and no other entry covers any of the new stretch. The entry then has exactly the key and width that were asked for, and the value that it had, and the positions that it gave up are free.
-15. A rebooking that's refused leaves the map exactly as it was.
-16. Using the map never stops a program or a library from being released, whichever calls it makes and whatever values it stores. That takes no extra step, setting or permission.
+15. A rebooking that's refused leaves the map exactly as it was. If it's refused for a clash, it names the first other entry in the way.
+16. Using the map never stops a program or a library from being released, whichever calls it makes and whatever values it stores. That takes no extra step, setting or permission. The open question above is the one known exception.
 17. A user can prove that offered room can be booked, with no help, whatever values the map stores.

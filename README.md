@@ -69,6 +69,25 @@ fn main() {
 }
 ```
 
+**If a value can't be copied, check for room before you book it.** A refused booking drops the value that it was given, so you can't try it at another key. A key that `find_room` offers is never refused:
+
+```stet
+if rota.find_room(wanted, width) is some(key) and key == rota.wrap(wanted) {
+  rota.book(key, width, badge)
+}
+```
+
+**To fill a map, search from the last key that you booked, and not always from 0.** A search may step over each entry that it passes. So 20,000 entries took 12 seconds when each search began at 0, while 300,000 took 0.2 seconds like this:
+
+```stet
+var start = 0
+for name in names {
+  key = rota.find_room(start, 8) else break
+  rota.book(key, 8, name)
+  start = key
+}
+```
+
 ## Calls
 Any Int is a key, and the keys that come back are from 0 to period - 1. Clockwise is the way that keys increase. A `direction` is `:clockwise`, which is the default, or `:counterclockwise`.
 
@@ -129,6 +148,23 @@ The one call of `panic` that `stet add` reports is a SortedMap's limit of 2^48 e
 
 In this folder, `stet prove` prints "Not proved, since this program doesn't build their code" for the loops in `of_pairs` and `find_room`. That only means that a program here, such as the demo, doesn't call them. Both are proved with the package itself.
 
+## Proofs in your own program
+Releasing a program or a library that uses the map takes no extra step, and proves nothing about the package unless your own claims or `must` lines need it. Those can rely on the claims of each call in circle_map.stet. This one is proved as it stands:
+
+```stet
+fn add_shift(edit rota: CircleMap<Text>, width: Int) {
+  claim succeeds
+
+  if rota.find_room(0, width) is some(key) { rota.book(key, width, "Ana") }
+}
+```
+
+These are the limits:
+- Your project proves the claims that it relies on again, for your type of value, which may take a minute the first time. That's tested for eleven kinds of value, and isn't guaranteed for every type. If a proof stops inside the package, try `stet prove --thorough`.
+- You can't cite the laws in proved.stet, such as that rotating the map and a query together rotates the answer. A claim of yours that's as involved needs proof steps of its own.
+- To claim that a call of `book`, `rebook`, `put` or `remove` never panics, require `map.size() <= 1 << 47`.
+- **Code that says `must not panic` can't call those four, or `of_pairs`.** Stet refuses any code that adds to a SortedMap under that line, because of its limit of 2^48 entries. Write `must only panic explicitly` there instead, which works with every call, as `must terminate` does.
+
 ## What's only tested
 - The defaults in the table above, and an `update` that edits a value some other way.
 - That `rotate`, `mirror`, `widest_gap`, `covering_arc`, `put`, `remove`, the searches and the start of an iterator don't visit every entry. test/large_map.stet calls each half a million times on a map of as many keys, and fails if that takes over a minute. That part normally takes about 8 seconds.
@@ -136,6 +172,8 @@ In this folder, `stet prove` prints "Not proved, since this program doesn't buil
 - That `rebook` doesn't visit every entry, and that its cost doesn't grow with a width or the distance moved. The script gives it a third minute, to move each of those entries past some 100,000 others and lengthen it.
 - That `rebook` keeps a value that can't be copied, and doesn't run its cleanup.
 - That `of_pairs` doesn't panic or slow down on a long list. The script gives it a million pairs, within the first minute.
+- That a program that makes every call can be released, with each of eleven kinds of value, and that a library can be released for Python and JavaScript. The scripts in test/ add the package to new projects, and release those.
+- That a user's own claims and `must` lines can be proved from the package's claims. The scripts in test/ try that for Text. Those in slow/ try the other kinds and more claims, so run them from this folder after you change a claim or a proof.
 - That a map whose widths are all 1 answers as it did before entries had widths. It's compared with the slow model from that time, which is unchanged.
 
 The tests also compare each query with a slow model that has widths: after random changes on circles up to the largest period, and for every way to book a circle of up to 5 positions and then rebook one entry. The other figures under Speed are only measured.

@@ -271,3 +271,11 @@ test "a value that can't be copied is kept, whether or not it moves" with Desk =
   _ = map.remove(3)
   expect Desk.hand_back.calls.map(call => call.args.number) == [1]
 }
+
+test "a refused booking drops the value that it was given" with Desk = FakeDesk {} {
+  var map = CircleMap<Badge>.new(24)
+  map.book(9, 3, Badge { number: 1 })
+  expect map.find_room(10, 3) == 12
+  expect map.book(10, 3, Badge { number: 2 }) fails :clash(9)
+  expect Desk.hand_back.calls.map(call => call.args.number) == [2]
+}
