@@ -1,7 +1,7 @@
 // Examples of `book` and `find_room`.
 
 import circle_map { Arc, CircleMap, FreePart }
-import ./samples { describe_at, shifts, snapshot }
+import ./samples { describe, describe_at, shifts, snapshot }
 
 test "a clash names the entry that covers the first taken position, and changes nothing" {
   var map = shifts()
@@ -50,4 +50,22 @@ test "one entry can cover the whole of the largest circle" {
   expect map.covering_arc() == Arc { start: period - 1, end: period - 2, length: period - 1 }
   map.mirror(0)
   expect map.at_or_next(0)?.key == 2
+}
+
+test "a counterclockwise search for room leaves the entry that it starts in, across zero" {
+  map = shifts()
+  expect map.find_room(3, 3, :counterclockwise) == 19
+  expect map.find_room(3, 4, :counterclockwise) == 14
+}
+
+test "a map is filled by searching from the last key that was booked" {
+  var map = CircleMap<Text>.new(24), start = 0
+  for name in ["Ana", "Ben", "Cy", "Di"] {
+    key = map.find_room(start, 8) else break
+    map.book(key, 8, name)
+    start = key
+  }
+
+  expect map.iter().map(describe) == ["Ana at 0 for 8", "Ben at 8 for 8", "Cy at 16 for 8"]
+  expect map.find_room(start, 8) is none
 }

@@ -80,3 +80,12 @@ test "a lone key is covered by an arc of length 0, and no keys by no arc" {
   _ = map.remove(45)
   expect map.widest_gap() is none and map.covering_arc() is none
 }
+
+test "in a full map every gap ties, and the covering arc is the whole circle" {
+  var map = CircleMap<Text>.new(12)
+  for key in [2, 6, 10] { map.book(key, 4, "third") }
+  expect map.widest_gap(10) == Arc { start: 10, end: 2, length: 4 }
+  expect map.covering_arc(10) == Arc { start: 2, end: 1, length: 11 }
+  expect map.widest_gap(11) == Arc { start: 2, end: 6, length: 4 }
+  expect map.covering_arc(0) == Arc { start: 6, end: 5, length: 11 }
+}

@@ -37,3 +37,11 @@ test "all the entries can be read from any start" {
   expect keys(map.iter()) == [10, 90, 350]
   expect keys(map.iter(90, :counterclockwise)) == [90, 10, 350]
 }
+
+test "going counterclockwise, an entry is met at its last position" {
+  map = shifts()
+  expect values(map.sweep(7, 2, :counterclockwise)) == []
+  expect values(map.sweep(7, 13, :counterclockwise)) == ["night"]
+  expect values(map.sweep(7, 14, :counterclockwise)) == ["night", "call"]
+  expect values(map.iter(10, :counterclockwise)) == ["day", "night", "call"]
+}

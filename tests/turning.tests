@@ -1,7 +1,7 @@
 // Examples of rotating and mirroring.
 
 import circle_map { Arc, CircleMap, FreePart }
-import ./samples { compass, describe_at, shifts }
+import ./samples { compass, describe, describe_at, shifts, snapshot }
 
 test "rotating moves every entry" {
   var map = compass()
@@ -43,4 +43,22 @@ test "the extremes of Int are keys, rotations and axes like any others" {
   expect map.get(-2) == "last"
   map.mirror(Int.min_value())
   expect map.get(0) == "last"
+}
+
+test "a mirror and then a rotation keep every width" {
+  var map = shifts()
+  map.mirror(3)
+  map.rotate(1)
+  expect map.iter().map(describe) == ["night at 2 for 8", "call at 13 for 1", "day at 20 for 3"]
+}
+
+test "turning and changing a copy leaves the original alone" {
+  original = shifts()
+  var turned = copy original
+  turned.rotate(1)
+  expect turned.remove(10) == "day"
+  expect turned.iter().map(describe) == ["night at 23 for 8", "call at 19 for 1"]
+  expect turned.widest_gap() == Arc { start: 23, end: 19, length: 20 }
+  expect snapshot(original) == snapshot(shifts())
+  expect original.widest_gap() == Arc { start: 9, end: 18, length: 9 }
 }
