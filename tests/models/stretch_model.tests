@@ -1,6 +1,8 @@
 // A slow map of entries with widths, which is written from the spec's words and shares no code with
 // the package. It works in 128 bits, so it's exact for every period.
 
+import ./span { Span }
+
 pub data Item { key: Int, width: Int, value: Int }
 
 pub type Outcome = booked | no_entry | bad_width | clash(Int)
@@ -98,8 +100,6 @@ pub fn StretchModel.rotate(edit self, amount: Int) {
 pub fn StretchModel.mirror(edit self, axis: Int) {
   @items = @items.map(item => Item { ..item, key: @wrap(i128(axis) * 2 - @last(item)) })
 }
-
-pub data Span { start: Int, end: Int, length: Int }
 
 pub data Gap { span: Span, free_start: Int, free_count: Int }
 

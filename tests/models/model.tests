@@ -4,6 +4,8 @@
 // It knows nothing of widths, and has to stay so: it's what a map has to answer while every width
 // is 1. The model with widths is in stretch_model.tests.
 
+import ./span { Span }
+
 pub data Model { period: Int, entries: Map<Int, Int> = Map() }
 
 pub fn Model.wrap(self, key: i128) -> Int { Int((key % @period + @period) % @period) }
@@ -54,8 +56,6 @@ pub fn Model.nearest(self, target: Int) -> (Int, Int)? {
   // The lap is clockwise, and the first of those that tie is chosen.
   @lap(target, 1).min_by(((key, _)) => @separation(target, key))
 }
-
-pub data Span { start: Int, end: Int, length: Int }
 
 // The gap after each key, in the order that the keys are met on going clockwise from `origin`.
 pub fn Model.gaps(self, origin: Int) -> List<Span> {

@@ -1,7 +1,8 @@
 // Makes the same changes to a CircleMap and to the model with widths, and compares their answers.
 
-import circle_map { Arc, CircleMap, Direction, Entry, Period }
-import ./stretch_model { Item, Outcome, Span, StretchModel }
+import circle_map { CircleMap, Direction, Entry, Period }
+import ./convert { sign_of, span_of }
+import ./stretch_model { Item, Outcome, StretchModel }
 
 // A drawn width is seldom valid and seldom fits, so `book_share` takes a share of the period,
 // and `nudge_stored` moves the ends of an entry by a few positions.
@@ -91,12 +92,6 @@ fn item(entry: Entry<Int>) -> Item {
   Item { key: entry.key, width: entry.width, value: entry.value }
 }
 
-fn span(arc: Arc) -> Span { Span { start: arc.start, end: arc.end, length: arc.length } }
-
-fn sign_of(direction: Direction) -> Int {
-  if direction == :clockwise { 1 } else { -1 }
-}
-
 fn compare_at(map: CircleMap<Int>, model: StretchModel, key: Int) {
   expect map.size() == model.items.size and map.is_empty() == model.items.is_empty()
   expect map.get(key) == model.get(key)
@@ -121,9 +116,9 @@ fn compare_between(map: CircleMap<Int>, model: StretchModel, start: Int, end: In
 }
 
 fn compare_gaps(map: CircleMap<Int>, model: StretchModel, key: Int) {
-  expect map.gaps().map(span) == model.gaps(0).map(gap => gap.span)
-  expect map.widest_gap(key).map(span) == model.widest_gap(key)
-  expect map.covering_arc(key).map(span) == model.covering_arc(key)
+  expect map.gaps().map(span_of) == model.gaps(0).map(gap => gap.span)
+  expect map.widest_gap(key).map(span_of) == model.widest_gap(key)
+  expect map.covering_arc(key).map(span_of) == model.covering_arc(key)
   expect map.free_part(key).map(free => (free.start, free.count))
     == model.gap_around(key).map(gap => (gap.free_start, gap.free_count))
 
@@ -172,15 +167,17 @@ type SmallPeriod = Int where 1 <= it <= 24
 // The model takes cubic time to find room at the edge of every entry.
 type Steps = List<(Step, Int, Int)> where it.size <= 48
 
-test "a crowded circle agrees with the model" (period: SmallPeriod, steps: Steps) {
+test "a crowded circle of bookings agrees with the model" (period: SmallPeriod, steps: Steps) {
   run(period, steps)
 }
 
-test "a circle of any size agrees with the model" (period: Period, steps: Steps) {
+test "bookings on a circle of any size agree with the model" (period: Period, steps: Steps) {
   run(period, steps)
 }
 
-test "the largest circle agrees with the model" (steps: Steps) { run(Int.max_value(), steps) }
+test "bookings on the largest circle agree with the model" (steps: Steps) {
+  run(Int.max_value(), steps)
+}
 
 // Each position is free, starts an entry or continues one, so the digits of `layout` in base 3
 // reach every way to book the circle, up to a rotation.
@@ -193,7 +190,7 @@ fn book_layout(edit map: CircleMap<Int>, edit model: StretchModel, layout: Int) 
   }
 }
 
-test "every small circle agrees with the model, however it's turned" {
+test "every way to book a small circle agrees with the model, however it's turned" {
   period = each(1..=5)
   var map = CircleMap<Int>.new(period), model = StretchModel { period }
   book_layout(edit map, edit model, each(0..3.pow(period)))

@@ -1,7 +1,8 @@
-// Makes the same changes to a CircleMap and to the model, and compares their answers.
+// Makes the same changes to a CircleMap and to the model without widths, and compares them.
 
-import circle_map { Arc, CircleMap, Direction, Entry, Period }
-import ./model { Model, Span }
+import circle_map { CircleMap, Direction, Entry, Period }
+import ./convert { sign_of, span_of }
+import ./model { Model }
 
 // `remove_stored` picks a key that's in the map, which `remove` seldom does on a large circle.
 type Step =
@@ -39,12 +40,6 @@ fn take_step(edit map: CircleMap<Int>, edit model: Model, step: Step) {
 
 fn pair(entry: Entry<Int>) -> (Int, Int) { (entry.key, entry.value) }
 
-fn span(arc: Arc) -> Span { Span { start: arc.start, end: arc.end, length: arc.length } }
-
-fn sign_of(direction: Direction) -> Int {
-  if direction == :clockwise { 1 } else { -1 }
-}
-
 fn compare_at(map: CircleMap<Int>, model: Model, key: Int) {
   expect map.size() == model.entries.size and map.is_empty() == model.entries.is_empty()
   expect map.wrap(key) == model.wrap(key)
@@ -72,9 +67,9 @@ fn compare_between(map: CircleMap<Int>, model: Model, start: Int, end: Int) {
 }
 
 fn compare_gaps(map: CircleMap<Int>, model: Model, ties_from: Int) {
-  expect map.widest_gap(ties_from).map(span) == model.widest_gap(ties_from)
-  expect map.covering_arc(ties_from).map(span) == model.covering_arc(ties_from)
-  expect map.gaps().map(span) == model.gaps(0)
+  expect map.widest_gap(ties_from).map(span_of) == model.widest_gap(ties_from)
+  expect map.covering_arc(ties_from).map(span_of) == model.covering_arc(ties_from)
+  expect map.gaps().map(span_of) == model.gaps(0)
   expect map.gaps().sum(gap => gap.length) == if map.is_empty() { 0 } else { model.period }
 }
 
@@ -92,15 +87,21 @@ fn run(period: Period, steps: [(Step, Int, Int)]) {
 
 type SmallPeriod = Int where 1 <= it <= 12
 
-test "a crowded circle agrees with the model" (period: SmallPeriod, steps: List<(Step, Int, Int)>) {
+test "a crowded circle of puts agrees with the model" (
+  period: SmallPeriod,
+  steps: List<(Step, Int, Int)>,
+) {
   run(period, steps)
 }
 
-test "a circle of any size agrees with the model" (period: Period, steps: List<(Step, Int, Int)>) {
+test "puts on a circle of any size agree with the model" (
+  period: Period,
+  steps: List<(Step, Int, Int)>,
+) {
   run(period, steps)
 }
 
-test "the largest circle agrees with the model" (steps: List<(Step, Int, Int)>) {
+test "puts on the largest circle agree with the model" (steps: List<(Step, Int, Int)>) {
   run(Int.max_value(), steps)
 }
 
@@ -112,7 +113,7 @@ test "a map of pairs agrees with the model" (period: SmallPeriod, pairs: List<(I
   compare_gaps(map, model, 0)
 }
 
-test "every small circle agrees with the model, however it's turned" {
+test "every set of keys on a small circle agrees with the model, however it's turned" {
   period = each(1..=6)
   occupied = each(0..1 << period)
   var map = CircleMap<Int>.new(period), model = Model { period }
