@@ -1,6 +1,4 @@
-// Fills a map of half a million keys, turns and searches it once for each key, and empties it.
-// Then it makes one as large from a list of pairs, and another from wide bookings, which it
-// then moves and resizes.
+// Fills, searches and changes maps of half a million entries, against a time limit.
 //
 // No claim limits a call's work, so this is what fails if one comes to visit every entry. That
 // would be some 10^11 visits, which take far longer than the time limit, while the whole run
@@ -13,13 +11,56 @@ const spacing = 1_000
 const period = key_count * spacing
 const time_limit = 60s
 
-// Each of the evenly spaced keys comes up once, since the factor is a prime.
-fn scattered_key(turn: Int) -> Int { turn * 104_729 % key_count * spacing }
+// The wide entries are on a circle that's this many times as large.
+const scale = Int.max_value() / period
 
-fn ensure(is_true: Bool, what: Str) {
-  if is_true { return }
-  Log.line("expected that {what}")
-  panic("the check above failed")
+// Each of them covers trillions of positions, and leaves just one free before the next.
+const wide_width = spacing * scale - 1
+
+fn main() {
+  var deadline = Clock.monotonic() + time_limit
+  var map = put_keys(deadline)
+  turn_and_search(edit map, deadline)
+  remove_keys(edit map, deadline)
+  make_maps_of_pairs(deadline)
+
+  deadline = Clock.monotonic() + time_limit
+  var wide = book_wide_entries(deadline)
+  search_wide_entries(edit wide, deadline)
+  find_distant_room(edit wide, deadline)
+
+  deadline = Clock.monotonic() + time_limit
+  rebook_wide_entries(edit wide, deadline)
+}
+
+fn put_keys(deadline: MonotonicTime) -> CircleMap<Int> {
+  var map = CircleMap<Int>.new(period), widest = period
+  for turn in 0..key_count {
+    ensure(map.put(scattered_key(turn), turn) is none, "each key is new")
+    length = map.widest_gap()?.length else 0
+    ensure(spacing <= length <= widest, "a put never widens the widest gap")
+    ensure(Clock.monotonic() < deadline, "the puts end in time")
+    widest = length
+  }
+
+  ensure(map.widest_gap() == Arc { start: 0, end: spacing, length: spacing }, "the gaps all tie")
+  ensure(map.gaps().count(gap => gap.length == spacing) == key_count, "each key has a gap")
+  map
+}
+
+fn turn_and_search(edit map: CircleMap<Int>, deadline: MonotonicTime) {
+  for turn in 0..key_count {
+    key = scattered_key(turn)
+    map.rotate(key)
+    map.mirror(key)
+    ensure(map.get(0) == turn and map.has(key), "each value moves with its key")
+    search_around(map, key)
+
+    // This puts every entry back.
+    map.rotate(-key)
+    map.mirror()
+    ensure(Clock.monotonic() < deadline, "the turns and searches end in time")
+  }
 }
 
 // Every gap ties in the full map, so each answer is `key` or one of its neighbors.
@@ -36,6 +77,27 @@ fn search_around(map: CircleMap<Int>, key: Int) {
   ensure(map.covering_arc(key)?.start == after, "the covering arc leaves out that gap")
 }
 
+fn remove_keys(edit map: CircleMap<Int>, deadline: MonotonicTime) {
+  var widest = spacing
+  for turn in 0..key_count {
+    length = map.widest_gap()?.length else 0
+    ensure(length >= widest, "a removal never narrows the widest gap")
+    ensure(map.remove(scattered_key(turn)) == turn, "each value is back at its key")
+    ensure(Clock.monotonic() < deadline, "the removals end in time")
+    widest = length
+  }
+
+  ensure(widest == period and map.is_empty(), "the last key's gap was a whole turn")
+}
+
+fn make_maps_of_pairs(deadline: MonotonicTime) {
+  // The clock can't be read during a call, so the size doubles, and a slow one is noticed early.
+  for halvings in reverse 0..8 {
+    make_from_pairs(key_count >> halvings)
+    ensure(Clock.monotonic() < deadline, "the maps of pairs are made in time")
+  }
+}
+
 // Each key is given twice, a period apart, so its second value is the one that's kept.
 fn make_from_pairs(count: Int) {
   pairs = List.filled_by(2 * count, at => (scattered_key(at % count) - at / count * period, at))
@@ -46,56 +108,51 @@ fn make_from_pairs(count: Int) {
   }
 }
 
-fn is_booked(edit map: CircleMap<Int>, key: Int, width: Int) -> Bool {
-  map.book(key, width, key) catch _ { return false }
-  true
-}
-
-// Each entry covers trillions of positions, and leaves just one free before the next.
-fn book_wide_entries(deadline: MonotonicTime) {
-  scale = Int.max_value() / period
-  width = spacing * scale - 1
+fn book_wide_entries(deadline: MonotonicTime) -> CircleMap<Int> {
   var map = CircleMap<Int>.new(period * scale)
   for turn in 0..key_count {
-    ensure(is_booked(edit map, scattered_key(turn) * scale, width), "each stretch is free")
+    ensure(is_booked(edit map, scattered_key(turn) * scale, wide_width), "each stretch is free")
     ensure(Clock.monotonic() < deadline, "the bookings end in time")
   }
 
+  map
+}
+
+// It edits the map only to try bookings that are refused.
+fn search_wide_entries(edit map: CircleMap<Int>, deadline: MonotonicTime) {
   for turn in 0..key_count {
     key = scattered_key(turn) * scale
-    middle = key + width / 2
+    middle = key + wide_width / 2
     ensure(
-      map.get(middle) == key and map.arc(middle, key + width).count() == 1,
+      map.get(middle) == key and map.arc(middle, key + wide_width).count() == 1,
       "an entry is found",
     )
-    ensure(not is_booked(edit map, key + width, map.period()), "a whole period clashes")
+    ensure(not is_booked(edit map, key + wide_width, map.period()), "a whole period clashes")
     ensure(
-      map.free_part(middle) == FreePart { start: key + width, count: 1 },
+      map.free_part(middle) == FreePart { start: key + wide_width, count: 1 },
       "one position is free",
     )
     ensure(map.widest_gap(middle)?.start == map.next(middle)?.key, "a tie goes to the next key")
-    ensure(map.find_room(middle, 1) == key + width, "the closest room is found")
+    ensure(map.find_room(middle, 1) == key + wide_width, "the closest room is found")
     ensure(map.find_room(middle, 2) is none, "there's no room for more")
     ensure(Clock.monotonic() < deadline, "the searches among bookings end in time")
   }
-
-  // The only room is then a whole turn away, past every other entry.
-  ensure(map.remove(width / 2) == 0, "a removal frees a whole entry")
-  ensure(map.find_room(1, width + 1) == map.period() - 1, "room is found far clockwise")
-  ensure(map.find_room(-2, width + 1, :counterclockwise) == 0, "room is found far the other way")
-  ensure(Clock.monotonic() < deadline, "the long searches for room end in time")
-
-  rebook_wide_entries(edit map, scale, Clock.monotonic() + time_limit)
 }
 
-fn is_rebooked(edit map: CircleMap<Int>, position: Int, key: Int, width: Int) -> Bool {
-  map.rebook(position, key, width) catch _ { return false }
-  true
+// Once the entry at 0 is removed, the only room is a whole turn away, past every other entry.
+fn find_distant_room(edit map: CircleMap<Int>, deadline: MonotonicTime) {
+  ensure(map.remove(wide_width / 2) == 0, "a removal frees a whole entry")
+  ensure(map.find_room(1, wide_width + 1) == map.period() - 1, "room is found far clockwise")
+  ensure(
+    map.find_room(-2, wide_width + 1, :counterclockwise) == 0,
+    "room is found far the other way",
+  )
+  ensure(Clock.monotonic() < deadline, "the long searches for room end in time")
 }
 
 // The map has no entry at 0. Each entry in turn moves to the place that the one before it left,
 // which is past some 100,000 others, and is then lengthened to touch the next.
-fn rebook_wide_entries(edit map: CircleMap<Int>, scale: Int, deadline: MonotonicTime) {
+fn rebook_wide_entries(edit map: CircleMap<Int>, deadline: MonotonicTime) {
   width = spacing * scale
   for turn in 1..key_count {
     key = scattered_key(turn) * scale
@@ -111,48 +168,21 @@ fn rebook_wide_entries(edit map: CircleMap<Int>, scale: Int, deadline: Monotonic
   ensure(map.widest_gap()?.end == vacant + width, "the widest gap is where the last entry was")
 }
 
-fn main() {
-  deadline = Clock.monotonic() + time_limit
-  var map = CircleMap<Int>.new(period), widest = period
-  for turn in 0..key_count {
-    ensure(map.put(scattered_key(turn), turn) is none, "each key is new")
-    length = map.widest_gap()?.length else 0
-    ensure(spacing <= length <= widest, "a put never widens the widest gap")
-    ensure(Clock.monotonic() < deadline, "the puts end in time")
-    widest = length
-  }
+// Each of the evenly spaced keys comes up once, since the factor is a prime.
+fn scattered_key(turn: Int) -> Int { turn * 104_729 % key_count * spacing }
 
-  ensure(map.widest_gap() == Arc { start: 0, end: spacing, length: spacing }, "the gaps all tie")
-  ensure(map.gaps().count(gap => gap.length == spacing) == key_count, "each key has a gap")
+fn ensure(is_true: Bool, what: Str) {
+  if is_true { return }
+  Log.line("expected that {what}")
+  panic("the check above failed")
+}
 
-  for turn in 0..key_count {
-    key = scattered_key(turn)
-    map.rotate(key)
-    map.mirror(key)
-    ensure(map.get(0) == turn and map.has(key), "each value moves with its key")
-    search_around(map, key)
+fn is_booked(edit map: CircleMap<Int>, key: Int, width: Int) -> Bool {
+  map.book(key, width, key) catch _ { return false }
+  true
+}
 
-    // This puts every entry back.
-    map.rotate(-key)
-    map.mirror()
-    ensure(Clock.monotonic() < deadline, "the turns and searches end in time")
-  }
-
-  for turn in 0..key_count {
-    length = map.widest_gap()?.length else 0
-    ensure(length >= widest, "a removal never narrows the widest gap")
-    ensure(map.remove(scattered_key(turn)) == turn, "each value is back at its key")
-    ensure(Clock.monotonic() < deadline, "the removals end in time")
-    widest = length
-  }
-
-  ensure(widest == period and map.is_empty(), "the last key's gap was a whole turn")
-
-  // The clock can't be read during a call, so the size doubles, and a slow one is noticed early.
-  for halvings in reverse 0..8 {
-    make_from_pairs(key_count >> halvings)
-    ensure(Clock.monotonic() < deadline, "the maps of pairs are made in time")
-  }
-
-  book_wide_entries(Clock.monotonic() + time_limit)
+fn is_rebooked(edit map: CircleMap<Int>, position: Int, key: Int, width: Int) -> Bool {
+  map.rebook(position, key, width) catch _ { return false }
+  true
 }
