@@ -3,6 +3,7 @@ An ordered map whose integer keys wrap around, for compass bearings, times of th
 
 Add it to a Stet project with `stet add PATH/TO/THIS/FOLDER local/circle_map`. Then:
 
+<!-- example: compass -->
 ```stet
 import local/circle_map { CircleMap }
 
@@ -31,6 +32,7 @@ demo/main.stet is a longer program to start from.
 ## A weekly rota
 `put` makes an entry of width 1, `book` makes one of any width, and `rebook` moves or resizes one. Here the positions are the 168 hours of a week, from the start of Monday.
 
+<!-- example: rota -->
 ```stet
 import local/circle_map { CircleMap }
 

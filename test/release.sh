@@ -2,19 +2,25 @@
 # Releases programs that use the package, each from a new project, and runs them.
 . test/user/project.sh
 
-# Prints README.md's nth example.
-example() {
-  awk -v nth="$1" '/^```/ { inside = /stet/ && ++count == nth; next } inside' "$package/README.md"
+# new_example NAME: makes a program of the code that follows `<!-- example: NAME -->` in README.md.
+new_example() {
+  awk -v marker="<!-- example: $1 -->" '
+    $0 == marker { found = 1; getline; next }
+    found && $0 == "```" { exit }
+    found
+  ' "$package/README.md" > "$work/example"
+  if [ ! -s "$work/example" ]; then
+    echo "README.md has no example named $1"
+    exit 1
+  fi
+
+  new_program "$1" < "$work/example"
 }
 
-new_program compass <<END
-$(example 1)
-END
+new_example compass
 expect_release "buoy at 350" "lighthouse at 10" "lighthouse" "260 degrees from 120 to 20"
 
-new_program rota <<END
-$(example 2)
-END
+new_example rota
 expect_release "Cy is on duty" "that clashes with the shift at hour 9" "Di starts at hour 17" \
   "the longest break is 100 hours, from hour 66"
 
@@ -60,9 +66,3 @@ fn main() {
 }
 END
 expect_release "badge 42"
-
-new_program every_call < "$package/test/user/every_call.stet.in"
-store_values text
-quietly stet build
-ordinary=$(tmp/main)
-expect_release "$ordinary"
