@@ -31,9 +31,9 @@ pub fn Circle.distance(self, start: Int, end: Int, direction: Direction) -> Dist
   if difference < 0 { difference + @period } else { difference }
 }
 
-// Returns how far it is clockwise from a key to its neighbor. A lone key is its own neighbor, a
-// whole turn away.
-pub fn Circle.gap_length(self, start: Int, end: Int) -> Distance {
+// Returns how far it is clockwise from `start` to `end`, which is a whole turn if they're the same.
+// It measures both a gap between keys and a hop between slots. `stride` is its spec.
+pub fn Circle.clockwise_stride(self, start: Int, end: Int) -> Distance {
   require @has(start), @has(end)
 
   if start == end { @period } else { @distance(start, end, :clockwise) }

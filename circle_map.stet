@@ -449,7 +449,7 @@ pub fn CircleMap.gaps(self) -> List<Arc> {
   gaps = List.filled_by(keys.size, at => {
     start = keys[at]
     end = if at + 1 < keys.size { keys[at + 1] } else { keys[0] }
-    Arc { start, end, length: @frame.circle.gap_length(start, end) }
+    Arc { start, end, length: @frame.circle.clockwise_stride(start, end) }
   })
 
   proof @keys_bound_the_gaps(keys, gaps)
@@ -499,20 +499,20 @@ fn CircleMap.widest_by_last_position(self, origin: Int) -> Arc? {
   claim (result is none) == @is_empty()
   claim if result is some(widest) { @is_widest_by_last_position(widest, origin) }
 
-  proof @ring.has_gap_unless_empty()
-  slots = try @ring.gaps.widest(@frame.slot_of(origin), @frame.slot_direction(:clockwise))
-  proof @indexed_gap_has_entries(slots.0, slots.1)
+  proof @ring.has_hop_unless_empty()
+  slots = try @ring.hops.longest(@frame.slot_of(origin), @frame.slot_direction(:clockwise))
+  proof @hop_has_entries(slots.0, slots.1)
   start = (try @find_stretch(@frame.key_of(slots.0))).start
   end = @frame.key_of(slots.1)
-  widest = Arc { start, end, length: @frame.circle.gap_length(start, end) }
+  widest = Arc { start, end, length: @frame.circle.clockwise_stride(start, end) }
 
-  // The gap between these keys is the one that the index gave.
-  prove @is_between_keys(widest) and @slots_around(widest) == slots
-  proof @gap_is_indexed(widest)
+  // The gap between these keys has the hop that the index gave.
+  prove @is_between_keys(widest) and @hop_of(widest) == slots
+  proof @gap_has_its_hop(widest)
   prove every gap: Arc {
     if @is_gap(gap) { @ends_first(widest, gap, origin) }
   } by {
-    @gap_is_indexed(gap)
+    @gap_has_its_hop(gap)
     @order_is_kept(widest, gap, origin)
   }
 

@@ -1,21 +1,22 @@
-// Values in numbered slots around a circle, with an index of the gaps between them.
+// Entries in numbered slots around a circle, with an index of the hops between them.
 //
-// Here a gap runs from the last slot of one entry to the first slot of the next. So the longest has
-// the most free slots, and a gap has the same two ends whichever way the slots are read.
+// A hop runs from the last slot of one entry to the first slot of the next, while the map's gaps
+// run from key to key. The index holds hops because the longest has the most free slots, and
+// because a hop has the same two ends in a mirrored map.
 
 part proofs/ring
 
 import ./circle { Circle, Direction, Stretch }
-import ./gap_index { GapIndex }
+import ./hop_index { HopIndex }
 import ./slots { Slots, stretch_of }
 
-pub type Ring<V: Owned> { pub readonly slots: Slots<V>, pub readonly gaps: GapIndex }
-  claim @gaps.circle == @slots.circle
-  claim is_index_of(@gaps, @slots)
-  claim @gaps.size() == @slots.size()
+pub type Ring<V: Owned> { pub readonly slots: Slots<V>, pub readonly hops: HopIndex }
+  claim @hops.circle == @slots.circle
+  claim is_index_of(@hops, @slots)
+  claim @hops.size() == @slots.size()
 
 pub fn Ring.new(circle: Circle) -> Ring<V> {
-  Ring { slots: Slots.new(circle), gaps: GapIndex.new(circle) }
+  Ring { slots: Slots.new(circle), hops: HopIndex.new(circle) }
 }
 
 pub fn Ring.update(edit self, slot: Int, change: fn(edit V)) -> Bool {
@@ -36,7 +37,7 @@ pub fn Ring.put(edit self, slot: Int, take value: V) -> V? {
 
   if @slots.find(slot).map(entry => stretch_of(entry)) is some(stretch) {
     replaced = @slots.put(stretch, value)
-    proof same_stretches_keep_index(@gaps, old @slots, @slots)
+    proof same_stretches_keep_index(@hops, old @slots, @slots)
     return replaced
   }
 
@@ -51,15 +52,15 @@ internal fn Ring.insert(edit self, stretch: Stretch, take value: V) {
   claim @slots.size() == (old @slots).size() + 1 and @slots.differs_only_in(old @slots, stretch)
   claim @slots.is_filled(stretch, old value)
 
-  // The new entry splits a gap in two, unless it's the first.
+  // The new entry splits a hop in two, unless it's the first.
   before = @slots.neighbor(stretch, :counterclockwise)
   after = @slots.neighbor(stretch, :clockwise)
-  proof index_has_whole_gap(@gaps, @slots, before, stretch, after)
-  @gaps.remove(before, after)
-  @gaps.add(before, stretch.start)
-  @gaps.add(@slots.circle.edge(stretch, :clockwise), after)
+  proof index_has_whole_hop(@hops, @slots, before, stretch, after)
+  @hops.remove(before, after)
+  @hops.add(before, stretch.start)
+  @hops.add(@slots.circle.edge(stretch, :clockwise), after)
   _ = @slots.put(stretch, value)
-  proof split_keeps_index(old @gaps, @gaps, old @slots, @slots, before, stretch, after)
+  proof split_keeps_index(old @hops, @hops, old @slots, @slots, before, stretch, after)
 }
 
 pub fn Ring.remove(edit self, slot: Int) -> V? {
@@ -74,24 +75,24 @@ pub fn Ring.remove(edit self, slot: Int) -> V? {
   stretch = stretch_of(try @slots.find(slot))
   removed = @slots.remove(stretch)
 
-  // The gaps on either side become one, unless that was the last entry.
+  // The hops on either side become one, unless that was the last entry.
   before = @slots.neighbor(stretch, :counterclockwise)
   after = @slots.neighbor(stretch, :clockwise)
-  proof index_has_split_gaps(@gaps, old @slots, @slots, before, stretch, after)
-  @gaps.remove(before, stretch.start)
-  @gaps.remove(@slots.circle.edge(stretch, :clockwise), after)
-  if @slots.size() > 0 { @gaps.add(before, after) }
-  proof merge_keeps_index(old @gaps, @gaps, old @slots, @slots, before, stretch, after)
+  proof index_has_split_hops(@hops, old @slots, @slots, before, stretch, after)
+  @hops.remove(before, stretch.start)
+  @hops.remove(@slots.circle.edge(stretch, :clockwise), after)
+  if @slots.size() > 0 { @hops.add(before, after) }
+  proof merge_keeps_index(old @hops, @hops, old @slots, @slots, before, stretch, after)
   removed
 }
 
-// Whether the index has the gap between every two neighbors, and no others.
-spec fn is_index_of<V: Owned>(gaps: GapIndex, slots: Slots<V>) -> Bool {
+// Whether the index has the hop between every two neighbors, and no others.
+spec fn is_index_of<V: Owned>(hops: HopIndex, slots: Slots<V>) -> Bool {
   opaque
 
   every start: Int {
     every end: Int {
-      gaps.has(start, end) == slots.are_neighbors(start, end, :clockwise)
+      hops.has(start, end) == slots.are_neighbors(start, end, :clockwise)
     }
   }
 }

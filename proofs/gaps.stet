@@ -24,7 +24,7 @@ proof fn CircleMap.gap_is_between(self, key: Int, before: Stretch, after: Stretc
   require @is_entry(after),
     @is_first_from(@frame.circle.past(before, :clockwise), after, :clockwise)
 
-  spec length = @frame.circle.gap_length(before.start, after.start)
+  spec length = @frame.circle.clockwise_stride(before.start, after.start)
 
   claim @is_gap(Arc { start: before.start, end: after.start, length })
   claim @distance(before.start, key) < length
@@ -75,7 +75,7 @@ proof fn CircleMap.free_part_is_between(
     if @is_gap(gap) and @distance(gap.start, key) < gap.length { @is_free_part(free, gap) }
   }
 
-  spec length = @frame.circle.gap_length(before.start, after.start)
+  spec length = @frame.circle.clockwise_stride(before.start, after.start)
   spec found = Arc { start: before.start, end: after.start, length }
   @gap_is_between(key, before, after)
   @rest_of_gap_is_free(found, free)
@@ -103,8 +103,8 @@ spec fn CircleMap.last_in(self, gap: Arc) -> Int {
   @frame.circle.last(@stretch_for(gap.start))
 }
 
-// The ends that the index has for a gap.
-spec fn CircleMap.slots_around(self, gap: Arc) -> (Int, Int) {
+// The two ends of the hop across a gap's free part.
+spec fn CircleMap.hop_of(self, gap: Arc) -> (Int, Int) {
   (@frame.slot_of(@last_in(gap)), @frame.slot_of(gap.end))
 }
 
@@ -117,8 +117,8 @@ proof fn CircleMap.edge_is_kept(self, key: Int, direction: Direction) {
   }
 }
 
-proof fn CircleMap.indexed_gap_has_entries(self, start: Int, end: Int) {
-  require @ring.gaps.has_along(start, end, @frame.slot_direction(:clockwise))
+proof fn CircleMap.hop_has_entries(self, start: Int, end: Int) {
+  require @ring.hops.has_along(start, end, @frame.slot_direction(:clockwise))
 
   claim @frame.circle.has(start) and @frame.circle.has(end) and @is_key(@frame.key_of(end))
   claim @stretch_at(@frame.key_of(start)) is some(stretch)
@@ -130,16 +130,17 @@ proof fn CircleMap.indexed_gap_has_entries(self, start: Int, end: Int) {
   @edge_is_kept(@frame.key_of(end), :counterclockwise)
 }
 
-// A gap between keys is in the index, where it's one longer than its free part.
-proof fn CircleMap.gap_is_indexed(self, arc: Arc) {
+// An arc between keys is a gap exactly when the index has its hop, which is one longer than its
+// free part.
+proof fn CircleMap.gap_has_its_hop(self, arc: Arc) {
   require @is_between_keys(arc)
 
-  spec start = @slots_around(arc).0
-  spec end = @slots_around(arc).1
+  spec start = @hop_of(arc).0
+  spec end = @hop_of(arc).1
   spec direction = @frame.slot_direction(:clockwise)
 
   claim @frame.circle.stride(start, end, direction) == @free_count(arc) + 1
-  claim @is_gap(arc) == @ring.gaps.has_along(start, end, direction)
+  claim @is_gap(arc) == @ring.hops.has_along(start, end, direction)
 
   spec last = @last_in(arc)
   prove @stretch_at(last) == @stretch_at(arc.start) and @free_count(arc) >= 0
@@ -159,7 +160,7 @@ proof fn CircleMap.gap_is_indexed(self, arc: Arc) {
     }
   }
 
-  if @ring.gaps.has_along(start, end, direction) {
+  if @ring.hops.has_along(start, end, direction) {
     prove every key in 0..@period() {
       if @is_key(key) { not (0 < @distance(arc.start, key) < arc.length) }
     } by {
@@ -183,13 +184,13 @@ spec fn CircleMap.is_widest_by_last_position(self, widest: Arc, origin: Int) -> 
   }
 }
 
-// The index orders two gaps as `widest_by_last_position` says that it does.
+// The index orders two gaps' hops as `widest_by_last_position` says that it does.
 proof fn CircleMap.order_is_kept(self, a: Arc, b: Arc, origin: Int) {
   require @is_between_keys(a), @is_between_keys(b)
 
-  claim @ends_first(a, b, origin) == @ring.gaps.comes_first(
-    @slots_around(a),
-    @slots_around(b),
+  claim @ends_first(a, b, origin) == @ring.hops.comes_first(
+    @hop_of(a),
+    @hop_of(b),
     @frame.slot_of(origin),
     @frame.slot_direction(:clockwise),
   )
@@ -198,18 +199,18 @@ proof fn CircleMap.order_is_kept(self, a: Arc, b: Arc, origin: Int) {
   @rank_is_kept(b, origin)
 }
 
-// The index has a gap's own measures of how wide it is and how soon it's met.
+// A gap's hop has the gap's own measures of how wide it is and how soon it's met.
 proof fn CircleMap.rank_is_kept(self, gap: Arc, origin: Int) {
   require @is_between_keys(gap)
 
-  spec slots = @slots_around(gap)
+  spec slots = @hop_of(gap)
   spec direction = @frame.slot_direction(:clockwise)
 
-  claim @ring.gaps.circle.stride(slots.0, slots.1, direction) == @free_count(gap) + 1
-  claim @ring.gaps.circle.distance(@frame.slot_of(origin), slots.0, direction)
+  claim @ring.hops.circle.stride(slots.0, slots.1, direction) == @free_count(gap) + 1
+  claim @ring.hops.circle.distance(@frame.slot_of(origin), slots.0, direction)
     == @distance(origin, @last_in(gap))
 
-  @gap_is_indexed(gap)
+  @gap_has_its_hop(gap)
   @frame.keeps_distance(origin, @last_in(gap), :clockwise)
 }
 

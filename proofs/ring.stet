@@ -1,4 +1,4 @@
-// Why putting and removing keep the index of gaps right, and what follows from that.
+// Why putting and removing keep the index of hops right, and what follows from that.
 
 part of ring
 
@@ -17,21 +17,21 @@ spec fn is_inserted<V: Owned>(fewer: Slots<V>, more: Slots<V>, stretch: Stretch)
   }
 }
 
-proof fn same_stretches_keep_index<V: Owned>(gaps: GapIndex, was: Slots<V>, now: Slots<V>) {
-  require is_index_of(gaps, was), now.circle == was.circle
+proof fn same_stretches_keep_index<V: Owned>(hops: HopIndex, was: Slots<V>, now: Slots<V>) {
+  require is_index_of(hops, was), now.circle == was.circle
   require every slot in 0..was.circle.period { now.stretch_at(slot) == was.stretch_at(slot) }
 
-  claim is_index_of(gaps, now)
+  claim is_index_of(hops, now)
 
   prove every a: Int {
-    every b: Int { gaps.has(a, b) == now.are_neighbors(a, b, :clockwise) }
+    every b: Int { hops.has(a, b) == now.are_neighbors(a, b, :clockwise) }
   }
 }
 
-proof fn index_at<V: Owned>(gaps: GapIndex, slots: Slots<V>, start: Int, end: Int) {
-  require is_index_of(gaps, slots)
+proof fn index_at<V: Owned>(hops: HopIndex, slots: Slots<V>, start: Int, end: Int) {
+  require is_index_of(hops, slots)
 
-  claim gaps.has(start, end) == slots.are_neighbors(start, end, :clockwise)
+  claim hops.has(start, end) == slots.are_neighbors(start, end, :clockwise)
 }
 
 proof fn new_stretch_has_neighbors<V: Owned>(
@@ -50,7 +50,7 @@ proof fn new_stretch_has_neighbors<V: Owned>(
   claim more.are_neighbors(last, after, :clockwise)
 }
 
-// Only the gap that starts at `before` has the new stretch in it.
+// Only the hop that starts at `before` has the new stretch in it.
 proof fn other_neighbors_stay<V: Owned>(
   fewer: Slots<V>,
   more: Slots<V>,
@@ -96,44 +96,44 @@ proof fn neighbors_change_at_stretch<V: Owned>(
   }
 }
 
-proof fn index_has_whole_gap<V: Owned>(
-  gaps: GapIndex,
+proof fn index_has_whole_hop<V: Owned>(
+  hops: HopIndex,
   slots: Slots<V>,
   before: Int,
   stretch: Stretch,
   after: Int,
 ) {
-  require is_index_of(gaps, slots), is_between(slots, before, stretch, after)
+  require is_index_of(hops, slots), is_between(slots, before, stretch, after)
 
   spec last = slots.circle.last(stretch)
 
-  claim gaps.has(before, after) == (slots.size() > 0) and (before != last) == (slots.size() > 0)
-  claim not gaps.has(before, stretch.start) and not gaps.has(last, after)
+  claim hops.has(before, after) == (slots.size() > 0) and (before != last) == (slots.size() > 0)
+  claim not hops.has(before, stretch.start) and not hops.has(last, after)
 }
 
-proof fn index_has_split_gaps<V: Owned>(
-  gaps: GapIndex,
+proof fn index_has_split_hops<V: Owned>(
+  hops: HopIndex,
   more: Slots<V>,
   fewer: Slots<V>,
   before: Int,
   stretch: Stretch,
   after: Int,
 ) {
-  require is_index_of(gaps, more)
+  require is_index_of(hops, more)
   require is_between(fewer, before, stretch, after), is_inserted(fewer, more, stretch)
 
   spec last = fewer.circle.last(stretch)
 
-  claim gaps.has(before, stretch.start) and gaps.has(last, after)
+  claim hops.has(before, stretch.start) and hops.has(last, after)
   claim (before != last) == (fewer.size() > 0)
-    and (fewer.size() == 0 or not gaps.has(before, after))
+    and (fewer.size() == 0 or not hops.has(before, after))
 
   new_stretch_has_neighbors(fewer, more, before, stretch, after)
 }
 
 proof fn split_keeps_index<V: Owned>(
-  was: GapIndex,
-  now: GapIndex,
+  was: HopIndex,
+  now: HopIndex,
   fewer: Slots<V>,
   more: Slots<V>,
   before: Int,
@@ -162,8 +162,8 @@ proof fn split_keeps_index<V: Owned>(
 }
 
 proof fn merge_keeps_index<V: Owned>(
-  was: GapIndex,
-  now: GapIndex,
+  was: HopIndex,
+  now: HopIndex,
   more: Slots<V>,
   fewer: Slots<V>,
   before: Int,
@@ -190,16 +190,16 @@ proof fn merge_keeps_index<V: Owned>(
   }
 }
 
-// The index has the gap between two slots exactly when they're neighbors, going either way.
+// The index has the hop between two slots exactly when they're neighbors, going either way.
 pub proof fn Ring.index_has_neighbors(self, start: Int, end: Int, direction: Direction) {
-  claim @gaps.has_along(start, end, direction) == @slots.are_neighbors(start, end, direction)
+  claim @hops.has_along(start, end, direction) == @slots.are_neighbors(start, end, direction)
 
-  index_at(@gaps, @slots, end, start)
+  index_at(@hops, @slots, end, start)
 }
 
-pub proof fn Ring.has_gap_unless_empty(self) {
+pub proof fn Ring.has_hop_unless_empty(self) {
   claim @slots.size() == 0 or any start: Int {
-    any end: Int { @gaps.has(start, end) }
+    any end: Int { @hops.has(start, end) }
   }
 
   if @slots.seek(0, :clockwise) is some(entry) {

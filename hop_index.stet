@@ -1,21 +1,22 @@
-// A set of gaps on a circle, in which the widest can be found quickly.
+// A set of hops on a circle, in which the longest can be found quickly. A hop runs from the last
+// slot of one entry to the first slot of the next.
 
 import sorted { SortedMap }
 import ./circle { Circle, Direction }
 
-// Each key is a gap's length and then its start, so the widest gaps come last.
-pub type GapIndex { pub readonly circle: Circle, gaps: SortedMap<(Int, Int), ()> }
-  claim @gaps.is_valid()
-  claim every gap: (Int, Int) {
-    if @gaps.has(gap) { 1 <= gap.0 <= @circle.period and @circle.has(gap.1) }
+// Each key is a hop's length and then its start, so the longest hops come last.
+pub type HopIndex { pub readonly circle: Circle, hops: SortedMap<(Int, Int), ()> }
+  claim @hops.is_valid()
+  claim every hop: (Int, Int) {
+    if @hops.has(hop) { 1 <= hop.0 <= @circle.period and @circle.has(hop.1) }
   }
 
-pub fn GapIndex.new(circle: Circle) -> GapIndex { GapIndex { circle, gaps: SortedMap.new() } }
+pub fn HopIndex.new(circle: Circle) -> HopIndex { HopIndex { circle, hops: SortedMap.new() } }
 
-pub fn GapIndex.size(self) -> Size { @gaps.size }
+pub fn HopIndex.size(self) -> Size { @hops.size }
 
-// Adds the gap that runs clockwise from `start` to `end`.
-pub fn GapIndex.add(edit self, start: Int, end: Int) {
+// Adds the hop that runs clockwise from `start` to `end`.
+pub fn HopIndex.add(edit self, start: Int, end: Int) {
   require @circle.has(start), @circle.has(end)
 
   claim every a: Int {
@@ -26,10 +27,10 @@ pub fn GapIndex.add(edit self, start: Int, end: Int) {
 
   claim @size() == (old self).size() + if (old self).has(start, end) { 0 } else { 1 }
 
-  _ = @gaps.put((@circle.gap_length(start, end), start), ())
+  _ = @hops.put((@circle.clockwise_stride(start, end), start), ())
 }
 
-pub fn GapIndex.remove(edit self, start: Int, end: Int) {
+pub fn HopIndex.remove(edit self, start: Int, end: Int) {
   require @circle.has(start), @circle.has(end)
 
   claim every a: Int {
@@ -40,12 +41,12 @@ pub fn GapIndex.remove(edit self, start: Int, end: Int) {
 
   claim @size() == (old self).size() - if (old self).has(start, end) { 1 } else { 0 }
 
-  _ = @gaps.remove((@circle.gap_length(start, end), start))
+  _ = @hops.remove((@circle.clockwise_stride(start, end), start))
 }
 
-// Returns the two ends of the widest gap, in the order that `direction` meets them. Of those that
+// Returns the two ends of the longest hop, in the order that `direction` meets them. Of those that
 // tie, it's the first to begin on going round from `origin`.
-pub fn GapIndex.widest(self, origin: Int, direction: Direction) -> (Int, Int)? {
+pub fn HopIndex.longest(self, origin: Int, direction: Direction) -> (Int, Int)? {
   require @circle.has(origin)
 
   claim if result is some(ends) { @has_along(ends.0, ends.1, direction) }
@@ -57,9 +58,9 @@ pub fn GapIndex.widest(self, origin: Int, direction: Direction) -> (Int, Int)? {
     }
   }
 
-  (length, _) = (try @gaps.last()).key
+  (length, _) = (try @hops.last()).key
 
-  // Going counterclockwise, a gap begins at the end that its key doesn't hold.
+  // Going counterclockwise, a hop begins at the end that its key doesn't hold.
   if direction == :clockwise {
     start = try @first_start(length, origin, direction)
     (start, @circle.advance(start, length, :clockwise))
@@ -69,19 +70,19 @@ pub fn GapIndex.widest(self, origin: Int, direction: Direction) -> (Int, Int)? {
   }
 }
 
-// Returns the first start that's met, on going round from `origin`, among the gaps of one length.
-fn GapIndex.first_start(self, length: Int, origin: Int, direction: Direction) -> Int? {
+// Returns the first start that's met, on going round from `origin`, among the hops of one length.
+fn HopIndex.first_start(self, length: Int, origin: Int, direction: Direction) -> Int? {
   require @circle.has(origin)
 
-  claim if result is some(start) { @gaps.has((length, start)) }
+  claim if result is some(start) { @hops.has((length, start)) }
   claim every other: Int {
-    if @gaps.has((length, other)) {
+    if @hops.has((length, other)) {
       result is some(start)
         and @circle.distance(origin, start, direction) <= @circle.distance(origin, other, direction)
     }
   }
 
-  ties = @gaps.iter().at_least((length, 0)).less_than((length, @circle.period))
+  ties = @hops.iter().at_least((length, 0)).less_than((length, @circle.period))
   found = match direction {
     :clockwise => ties.at_least((length, origin)).first() else ties.first()
     :counterclockwise =>
@@ -91,8 +92,8 @@ fn GapIndex.first_start(self, length: Int, origin: Int, direction: Direction) ->
   found?.key.1
 }
 
-// Whether the gap that runs clockwise from `start` to `end` is in the set.
-pub spec fn GapIndex.has(self, start: Int, end: Int) -> Bool {
+// Whether the hop that runs clockwise from `start` to `end` is in the set.
+pub spec fn HopIndex.has(self, start: Int, end: Int) -> Bool {
   opaque
 
   claim if result { @circle.has(start) and @circle.has(end) }
@@ -100,23 +101,23 @@ pub spec fn GapIndex.has(self, start: Int, end: Int) -> Bool {
   // Numbers here have no limit, and a user's project may fail to show that they fit `@circle.has`.
   0 <= start < @circle.period
     and 0 <= end < @circle.period
-    and @gaps.has((@circle.stride(start, end, :clockwise), start))
+    and @hops.has((@circle.stride(start, end, :clockwise), start))
 }
 
-pub spec fn GapIndex.has_along(self, start: Int, end: Int, direction: Direction) -> Bool {
+pub spec fn HopIndex.has_along(self, start: Int, end: Int, direction: Direction) -> Bool {
   if direction == :clockwise { @has(start, end) } else { @has(end, start) }
 }
 
-// Whether gap `a` is wider than `b`, or is as wide and begins no farther from `origin`.
-pub spec fn GapIndex.comes_first(
+// Whether hop `a` is longer than `b`, or is as long and begins no farther from `origin`.
+pub spec fn HopIndex.comes_first(
   self,
   a: (Int, Int),
   b: (Int, Int),
   origin: Int,
   direction: Direction,
 ) -> Bool {
-  wider_by = @circle.stride(a.0, a.1, direction) - @circle.stride(b.0, b.1, direction)
-  wider_by > 0
-    or (wider_by == 0
+  longer_by = @circle.stride(a.0, a.1, direction) - @circle.stride(b.0, b.1, direction)
+  longer_by > 0
+    or (longer_by == 0
       and @circle.distance(origin, a.0, direction) <= @circle.distance(origin, b.0, direction))
 }
