@@ -51,13 +51,14 @@ pub fn Circle.advance(self, start: Int, distance: Int, direction: Direction) -> 
 // The `width` positions that run clockwise from `start`, across zero if need be.
 pub data Stretch { start: Int, width: Int }
 
-pub fn Circle.has_stretch(self, stretch: Stretch) -> Bool {
+// Whether a stretch starts on the circle, and covers from 1 position to all of them.
+pub fn Circle.is_in_range(self, stretch: Stretch) -> Bool {
   @has(stretch.start) and 1 <= stretch.width <= @period
 }
 
 // Returns the last of a stretch's positions, on going through it in a direction.
 pub fn Circle.edge(self, stretch: Stretch, direction: Direction) -> Int {
-  require @has_stretch(stretch)
+  require @is_in_range(stretch)
 
   match direction {
     :clockwise => @advance(stretch.start, stretch.width - 1, :clockwise)
@@ -67,21 +68,21 @@ pub fn Circle.edge(self, stretch: Stretch, direction: Direction) -> Int {
 
 // Returns the position that comes just after a stretch, on going through it in a direction.
 pub fn Circle.past(self, stretch: Stretch, direction: Direction) -> Int {
-  require @has_stretch(stretch)
+  require @is_in_range(stretch)
 
   @advance(@edge(stretch, direction), 1, direction)
 }
 
 // Returns how far it is from `position` to any part of a stretch, which is 0 if it's inside.
 pub fn Circle.distance_to(self, position: Int, stretch: Stretch, direction: Direction) -> Distance {
-  require @has(position), @has_stretch(stretch)
+  require @has(position), @is_in_range(stretch)
 
   if @is_inside(position, stretch) { return 0 }
   @distance(position, @edge(stretch, direction.opposite()), direction)
 }
 
 pub fn Circle.is_inside(self, position: Int, stretch: Stretch) -> Bool {
-  require @has(position), @has_stretch(stretch)
+  require @has(position), @is_in_range(stretch)
 
   @distance(stretch.start, position, :clockwise) < stretch.width
 }

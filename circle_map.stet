@@ -30,7 +30,7 @@ pub type Stretch = circle.Stretch
 pub data Entry<V: Owned> { key: Int, width: Int, value: read V }
 
 fn entry_of<V: Owned>(frame: Frame, found: Stored<V>) -> Entry<V> {
-  require frame.circle.has_stretch(stretch_of(found))
+  require frame.circle.is_in_range(stretch_of(found))
 
   keys = frame.keys_of(stretch_of(found))
   Entry { key: keys.start, width: keys.width, value: found.value.value }
@@ -233,7 +233,7 @@ fn CircleMap.first_clash(self, key: Int, width: Int) -> Stretch? {
   proved require 1 <= width <= @frame.circle.period
 
   claim (result is none) == @has_room(key, width)
-  claim if result is some(taken) { @frame.circle.has_stretch(taken) }
+  claim if result is some(taken) { @frame.circle.is_in_range(taken) }
   claim if result is some(taken) {
     @is_entry(taken)
       and @is_first_from(key, taken, :clockwise)
@@ -298,7 +298,7 @@ pub fn CircleMap.rebook(edit self, position: Int, key: Int, width: Int) fails Re
 
 // Returns the stretch of the first entry besides `own` that's met, on going clockwise from `key`.
 fn CircleMap.first_other(self, key: Int, own: Stretch) -> Stretch? {
-  claim if result is some(other) { @frame.circle.has_stretch(other) }
+  claim if result is some(other) { @frame.circle.is_in_range(other) }
   claim if @is_entry(own) and result is some(other) {
     @is_entry(other) and @is_first_other(key, own, other)
   }
@@ -379,7 +379,7 @@ pub fn CircleMap.nearest(self, key: Int) -> Entry<V>? {
 }
 
 fn CircleMap.distance_to(self, key: Int, stretch: Stretch, direction: Direction) -> Distance {
-  require @frame.circle.has_stretch(stretch)
+  require @frame.circle.is_in_range(stretch)
 
   claim result == @reach(key, stretch, direction)
 
@@ -388,7 +388,7 @@ fn CircleMap.distance_to(self, key: Int, stretch: Stretch, direction: Direction)
 
 // An iterator over some of a map's entries. The map can't be changed while it's in use.
 pub type Entries<V: Owned> { walk: Walk<V>, frame: Frame }
-  claim every found in @walk.remaining() { @frame.circle.has_stretch(stretch_of(found)) }
+  claim every found in @walk.remaining() { @frame.circle.is_in_range(stretch_of(found)) }
 
 pub Entries<V> is Iterator {
   fn next(edit self) -> Entry<V>? {
@@ -521,7 +521,7 @@ fn CircleMap.widest_by_last_position(self, origin: Int) -> Arc? {
 
 fn CircleMap.find_stretch(self, key: Int) -> Stretch? {
   claim result == @stretch_at(key)
-  claim if result is some(stretch) { @frame.circle.has_stretch(stretch) }
+  claim if result is some(stretch) { @frame.circle.is_in_range(stretch) }
 
   proof @key_has_its_slot(key)
   @frame.keys_of(stretch_of(try @ring.slots.find(@frame.slot_of(key))))
@@ -639,7 +639,7 @@ spec fn CircleMap.stretch_on(self, position: Int) -> Stretch? {
   opaque
 
   claim if result is some(stretch) {
-    @frame.circle.has_stretch(stretch)
+    @frame.circle.is_in_range(stretch)
       and @frame.circle.has(position)
       and @frame.circle.covers(stretch, position)
   }

@@ -23,17 +23,17 @@ pub fn Frame.key_of(self, slot: Int) -> Int {
 
 // In a mirrored frame, a stretch of slots starts at the slot of its last key.
 pub fn Frame.slots_of(self, keys: Stretch) -> Stretch {
-  require @circle.has_stretch(keys)
+  require @circle.is_in_range(keys)
 
-  claim @circle.has_stretch(result) and @keys_of(result) == keys
+  claim @circle.is_in_range(result) and @keys_of(result) == keys
 
   Stretch { start: @slot_of(@circle.edge(keys, @ascending.opposite())), width: keys.width }
 }
 
 pub fn Frame.keys_of(self, slots: Stretch) -> Stretch {
-  require @circle.has_stretch(slots)
+  require @circle.is_in_range(slots)
 
-  claim @circle.has_stretch(result) and result.width == slots.width
+  claim @circle.is_in_range(result) and result.width == slots.width
 
   Stretch { start: @key_of(@circle.edge(slots, @ascending.opposite())), width: slots.width }
 }
@@ -91,7 +91,7 @@ pub proof fn Frame.keeps_distance(self, start: Int, end: Int, direction: Directi
 
 // A key is as far from a stretch as its slot is, and is at the same end of it.
 pub proof fn Frame.keeps_reach(self, key: Int, slots: Stretch, direction: Direction) {
-  require @circle.has_stretch(slots)
+  require @circle.is_in_range(slots)
 
   spec keys = @keys_of(slots)
 
@@ -108,7 +108,7 @@ pub proof fn Frame.keeps_stride(self, start: Int, end: Int) {
 }
 
 pub proof fn Frame.keys_end_at_edge(self, slots: Stretch) {
-  require @circle.has_stretch(slots)
+  require @circle.is_in_range(slots)
 
   claim @circle.last(@keys_of(slots)) == @key_of(@circle.edge(slots, @ascending))
 }

@@ -46,7 +46,7 @@ pub fn Ring.put(edit self, slot: Int, take value: V) -> V? {
 }
 
 internal fn Ring.insert(edit self, stretch: Stretch, take value: V) {
-  require @slots.circle.has_stretch(stretch)
+  require @slots.circle.is_in_range(stretch)
   proved require @slots.is_free(stretch)
 
   claim @slots.size() == (old @slots).size() + 1 and @slots.differs_only_in(old @slots, stretch)

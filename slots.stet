@@ -25,7 +25,7 @@ pub type Slots<V: Owned> { pub readonly circle: Circle, bookings: SortedMap<Int,
     if @bookings.has(slot) { @circle.has(slot) }
   }
   claim every stretch: Stretch {
-    if @has_stretch(stretch) { @circle.has_stretch(stretch) }
+    if @is_entry(stretch) { @circle.is_in_range(stretch) }
   }
   claim @has_no_overlap()
 
@@ -45,7 +45,7 @@ pub fn Slots.find(self, slot: Int) -> read Stored<V>? {
   claim if result is some(entry) {
     @holds(entry)
       and @stretch_at(slot) == stretch_of(entry)
-      and @circle.has_stretch(stretch_of(entry))
+      and @circle.is_in_range(stretch_of(entry))
   } else {
     @stretch_at(slot) is none
   }
@@ -77,7 +77,7 @@ pub fn Slots.update(edit self, slot: Int, change: fn(edit V)) -> Bool {
   start = @find(slot)?.key else return false
   edit booking = @bookings.get(start) else return false
   change(edit booking.value)
-  prove every stretch: Stretch { @has_stretch(stretch) == (old self).has_stretch(stretch) }
+  prove every stretch: Stretch { @is_entry(stretch) == (old self).is_entry(stretch) }
   true
 }
 
@@ -93,7 +93,7 @@ internal fn Slots.put(edit self, stretch: Stretch, take value: V) -> V? {
   proof @can_hold(stretch)
   replaced = @bookings.put(stretch.start, Booking { width: stretch.width, value })
   prove every other: Stretch {
-    @has_stretch(other) == (other == stretch or (old self).has_stretch(other))
+    @is_entry(other) == (other == stretch or (old self).is_entry(other))
   }
 
   booking = try take replaced
@@ -108,7 +108,7 @@ internal fn Slots.remove(edit self, stretch: Stretch) -> V? {
 
   removed = @bookings.remove(stretch.start)
   prove every other: Stretch {
-    @has_stretch(other) == (other != stretch and (old self).has_stretch(other))
+    @is_entry(other) == (other != stretch and (old self).is_entry(other))
   }
 
   booking = try take removed
@@ -118,13 +118,13 @@ internal fn Slots.remove(edit self, stretch: Stretch) -> V? {
 // Returns the first covered slot past a free stretch. If there's none, it's the slot at which a
 // whole turn comes back to that stretch.
 internal fn Slots.neighbor(self, free: Stretch, direction: Direction) -> Int {
-  require @circle.has_stretch(free)
+  require @circle.is_in_range(free)
   proved require @is_free(free)
 
   claim @is_neighbor(free, direction, result)
 
   met = @next_start(free.start, direction).map(entry => stretch_of(entry)) else free
-  proof if @size() > 0 { @first_start_is_met_first(free.start, direction, met) }
+  proof if @size() > 0 { @next_start_is_met_first(free.start, direction, met) }
   @circle.edge(met, direction.opposite())
 }
 
@@ -134,7 +134,7 @@ pub fn Slots.seek(self, slot: Int, direction: Direction) -> read Stored<V>? {
 
   claim (result is none) == (@size() == 0)
   claim if result is some(entry) {
-    @holds(entry) and @is_met_first(slot, direction, stretch_of(entry))
+    @holds(entry) and @is_first_from(slot, direction, stretch_of(entry))
   }
 
   // Going counterclockwise, an entry that covers the slot also has the first start.
@@ -147,7 +147,7 @@ fn Slots.next_start(self, slot: Int, direction: Direction) -> read Stored<V>? {
   require @circle.has(slot)
 
   claim (result is none) == (@size() == 0)
-  claim if result is some(entry) { @holds(entry) and @is_first_from(slot, direction, entry.key) }
+  claim if result is some(entry) { @holds(entry) and @is_next_start(slot, direction, entry.key) }
 
   match direction {
     :clockwise => @bookings.iter().at_least(slot).first() else @bookings.first()
@@ -243,7 +243,7 @@ pub spec fn Slots.holds(self, entry: Stored<V>) -> Bool {
 }
 
 // Whether some entry covers just this stretch.
-pub spec fn Slots.has_stretch(self, stretch: Stretch) -> Bool {
+pub spec fn Slots.is_entry(self, stretch: Stretch) -> Bool {
   @bookings.get(stretch.start) is some(booking) and booking.width == stretch.width
 }
 
@@ -252,14 +252,14 @@ pub spec fn Slots.stretch_at(self, slot: Int) -> Stretch? {
   opaque
 
   claim if result is some(stretch) {
-    @has_stretch(stretch)
-      and @circle.has_stretch(stretch)
+    @is_entry(stretch)
+      and @circle.is_in_range(stretch)
       and @circle.has(slot)
       and @circle.covers(stretch, slot)
   }
 
   claim every stretch: Stretch {
-    if @has_stretch(stretch) and @circle.has(slot) and @circle.covers(stretch, slot) {
+    if @is_entry(stretch) and @circle.has(slot) and @circle.covers(stretch, slot) {
       result == stretch
     }
   }
@@ -289,7 +289,7 @@ pub spec fn Slots.differs_only_in(self, before: Slots<V>, stretch: Stretch) -> B
 }
 
 // Whether no covered slot is met before `stretch`, on going round from `start`.
-pub spec fn Slots.is_met_first(self, start: Int, direction: Direction, stretch: Stretch) -> Bool {
+pub spec fn Slots.is_first_from(self, start: Int, direction: Direction, stretch: Stretch) -> Bool {
   every other in 0..@circle.period {
     if @stretch_at(other) is not none {
       @circle.reach(start, stretch, direction) <= @circle.distance(start, other, direction)
@@ -350,15 +350,13 @@ spec fn Slots.has_no_overlap(self) -> Bool {
 
   every a: Stretch {
     every b: Stretch {
-      if @has_stretch(a) and @has_stretch(b) {
-        a.width <= @circle.stride(a.start, b.start, :clockwise)
-      }
+      if @is_entry(a) and @is_entry(b) { a.width <= @circle.stride(a.start, b.start, :clockwise) }
     }
   }
 }
 
 // Whether no entry starts before `found`, on going round from `start`.
-spec fn Slots.is_first_from(self, start: Int, direction: Direction, found: Int) -> Bool {
+spec fn Slots.is_next_start(self, start: Int, direction: Direction, found: Int) -> Bool {
   every other: Int {
     if @bookings.has(other) {
       @circle.distance(start, found, direction) <= @circle.distance(start, other, direction)
@@ -403,7 +401,7 @@ pub spec fn Slots.is_sweep(
     @holds(entry) and @circle.reach(start, stretch_of(entry), direction) < count
   })
     and (every stretch: Stretch {
-      if @has_stretch(stretch) and @circle.reach(start, stretch, direction) < count {
+      if @is_entry(stretch) and @circle.reach(start, stretch, direction) < count {
         any entry in entries { stretch_of(entry) == stretch }
       }
     })

@@ -53,7 +53,7 @@ pub proof fn Circle.reach_is_least(
   direction: Direction,
   position: Int,
 ) {
-  require @has(start), @has(position), @has_stretch(stretch), @covers(stretch, position)
+  require @has(start), @has(position), @is_in_range(stretch), @covers(stretch, position)
 
   claim 0 <= @reach(start, stretch, direction) <= @distance(start, position, direction)
 }
@@ -68,7 +68,7 @@ pub proof fn Circle.distance_after_advance(self, start: Int, steps: Int, end: In
 }
 
 pub proof fn Circle.reach_ends_inside(self, start: Int, stretch: Stretch, direction: Direction) {
-  require @has(start), @has_stretch(stretch)
+  require @has(start), @is_in_range(stretch)
 
   spec reach = @reach(start, stretch, direction)
 

@@ -42,10 +42,10 @@ proof fn CircleMap.has_key_unless_empty(self) {
 proof fn CircleMap.entry_is_held(self, found: Stored<V>) {
   require @ring.slots.holds(found)
 
-  claim @frame.circle.has_stretch(stretch_of(found)) and @holds(entry_of(@frame, found))
+  claim @frame.circle.is_in_range(stretch_of(found)) and @holds(entry_of(@frame, found))
 
   spec slots = stretch_of(found)
-  prove @ring.slots.has_stretch(slots)
+  prove @ring.slots.is_entry(slots)
   spec key = @frame.keys_of(slots).start
   @frame.keeps_reach(key, slots, :clockwise)
   prove @ring.slots.stretch_at(@frame.slot_of(key)) == slots
@@ -54,8 +54,8 @@ proof fn CircleMap.entry_is_held(self, found: Stored<V>) {
 }
 
 proof fn CircleMap.first_slot_has_first_key(self, key: Int, direction: Direction, slots: Stretch) {
-  require @frame.circle.has_stretch(slots)
-  require @ring.slots.is_met_first(@frame.slot_of(key), @frame.slot_direction(direction), slots)
+  require @frame.circle.is_in_range(slots)
+  require @ring.slots.is_first_from(@frame.slot_of(key), @frame.slot_direction(direction), slots)
 
   claim every other: Int {
     if @has(other) {
@@ -95,7 +95,7 @@ spec fn CircleMap.slots_for(self, key: Int) -> Stretch {
 }
 
 proof fn CircleMap.changed_slots_are_kept(self, before: CircleMap<V>, slots: Stretch) {
-  require @frame == before.frame, @frame.circle.has_stretch(slots)
+  require @frame == before.frame, @frame.circle.is_in_range(slots)
   require @ring.slots.differs_only_in(before.ring.slots, slots)
 
   claim @differs_only_in(before, @frame.keys_of(slots))
@@ -115,7 +115,7 @@ proof fn CircleMap.change_is_kept(self, before: CircleMap<V>, key: Int) {
   require @frame == before.frame,
     @ring.slots.differs_only_in(before.ring.slots, before.slots_for(key))
 
-  claim @frame.circle.has_stretch(before.slots_for(key))
+  claim @frame.circle.is_in_range(before.slots_for(key))
   claim before.stretch_for(key) == @frame.keys_of(before.slots_for(key))
   claim @differs_only_at(before, key)
   claim if @ring.slots.stretch_at(@frame.slot_of(key)) == before.slots_for(key) {
@@ -155,7 +155,7 @@ proof fn CircleMap.pair_is_added(self, before: CircleMap<V>, pairs: [(Int, V)], 
 }
 
 proof fn CircleMap.is_free_in_slots(self, slots: Stretch) {
-  require @frame.circle.has_stretch(slots)
+  require @frame.circle.is_in_range(slots)
 
   spec keys = @frame.keys_of(slots)
 

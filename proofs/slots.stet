@@ -3,9 +3,9 @@
 part of slots
 
 proof fn Slots.are_apart(self, a: Stretch, b: Stretch) {
-  require @has_stretch(a), @has_stretch(b)
+  require @is_entry(a), @is_entry(b)
 
-  claim @circle.has_stretch(a) and @circle.has_stretch(b)
+  claim @circle.is_in_range(a) and @circle.is_in_range(b)
   claim a.width <= @circle.stride(a.start, b.start, :clockwise)
   claim b.width <= @circle.stride(b.start, a.start, :clockwise)
   claim a == b or a.start != b.start
@@ -13,22 +13,22 @@ proof fn Slots.are_apart(self, a: Stretch, b: Stretch) {
 
 // A stretch that's stored or free overlaps no other.
 proof fn Slots.can_hold(self, stretch: Stretch) {
-  require @has_stretch(stretch) or @is_free(stretch)
+  require @is_entry(stretch) or @is_free(stretch)
 
   claim every other: Stretch {
-    if @has_stretch(other) {
+    if @is_entry(other) {
       stretch.width <= @circle.stride(stretch.start, other.start, :clockwise)
         and other.width <= @circle.stride(other.start, stretch.start, :clockwise)
         and (other == stretch or other.start != stretch.start)
     }
   } by {
     prove @stretch_at(other.start) == other
-    if not @has_stretch(stretch) { prove @stretch_at(stretch.start) is none }
+    if not @is_entry(stretch) { prove @stretch_at(stretch.start) is none }
   }
 }
 
-proof fn Slots.first_start_is_met_first(self, slot: Int, direction: Direction, found: Stretch) {
-  require @circle.has(slot), @has_stretch(found), @is_first_from(slot, direction, found.start)
+proof fn Slots.next_start_is_met_first(self, slot: Int, direction: Direction, found: Stretch) {
+  require @circle.has(slot), @is_entry(found), @is_next_start(slot, direction, found.start)
   require direction == :counterclockwise or @stretch_at(slot) is none
 
   claim every other in 0..@circle.period {
@@ -64,7 +64,7 @@ proof fn Slots.is_reached_in_order(
   a: Stretch,
   b: Stretch,
 ) {
-  require @is_lengthened(start, count, direction, origin, length), @has_stretch(a), @has_stretch(b)
+  require @is_lengthened(start, count, direction, origin, length), @is_entry(a), @is_entry(b)
   require @circle.distance(origin, a.start, direction)
     < @circle.distance(origin, b.start, direction)
 
