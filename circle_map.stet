@@ -12,7 +12,7 @@ part proofs/circle_map, proofs/gaps, proofs/room
 import ./circle { Circle }
 import ./frame { Frame }
 import ./ring { Ring }
-import ./slots { Stored, Walk, stretch_of }
+import ./slots { StoredEntry, Walk, stretch_of, value_of }
 
 // The number of positions around the circle, which is at least 1.
 pub type Period = circle.Period
@@ -29,11 +29,11 @@ pub type Stretch = circle.Stretch
 // A value that covers `width` positions, clockwise from `key`. The value is borrowed from the map.
 pub data Entry<V: Owned> { key: Int, width: Int, value: read V }
 
-fn entry_of<V: Owned>(frame: Frame, found: Stored<V>) -> Entry<V> {
-  require frame.circle.is_in_range(stretch_of(found))
+fn entry_of<V: Owned>(frame: Frame, stored: StoredEntry<V>) -> Entry<V> {
+  require frame.circle.is_in_range(stretch_of(stored))
 
-  keys = frame.keys_of(stretch_of(found))
-  Entry { key: keys.start, width: keys.width, value: found.value.value }
+  keys = frame.keys_of(stretch_of(stored))
+  Entry { key: keys.start, width: keys.width, value: value_of(stored) }
 }
 
 fn Entry.stretch(self) -> Stretch { Stretch { start: @key, width: @width } }
@@ -323,10 +323,10 @@ pub fn CircleMap.at_or_next(self, key: Int, direction: Direction = :clockwise) -
   claim if result is some(entry) { @is_first_from(key, entry.stretch(), direction) }
   claim if result is some(entry) { 0 <= entry.key < @period() and 1 <= entry.width <= @period() }
 
-  found = try @ring.slots.seek(@frame.slot_of(key), @frame.slot_direction(direction))
-  proof @entry_is_held(found)
-  proof @first_slot_has_first_key(key, direction, stretch_of(found))
-  entry_of(@frame, found)
+  stored = try @ring.slots.seek(@frame.slot_of(key), @frame.slot_direction(direction))
+  proof @entry_is_held(stored)
+  proof @first_slot_has_first_key(key, direction, stretch_of(stored))
+  entry_of(@frame, stored)
 }
 
 // Returns the first entry past `key` in a direction. It's none if the map is empty. An entry that
@@ -388,7 +388,7 @@ fn CircleMap.distance_to(self, key: Int, stretch: Stretch, direction: Direction)
 
 // An iterator over some of a map's entries. The map can't be changed while it's in use.
 pub type Entries<V: Owned> { walk: Walk<V>, frame: Frame }
-  claim every found in @walk.remaining() { @frame.circle.is_in_range(stretch_of(found)) }
+  claim every stored in @walk.remaining() { @frame.circle.is_in_range(stretch_of(stored)) }
 
 pub Entries<V> is Iterator {
   fn next(edit self) -> Entry<V>? {
@@ -758,7 +758,7 @@ pub spec fn CircleMap.holds(self, entry: Entry<V>) -> Bool {
 
 // The entries that an iterator has yet to give, in order.
 pub spec fn Entries.remaining(self) -> [Entry<V>] {
-  @walk.remaining().map(found => entry_of(@frame, found))
+  @walk.remaining().map(stored => entry_of(@frame, stored))
 }
 
 // Whether these are just the entries that cover a position less than `length` from `start`, in the

@@ -1,4 +1,4 @@
-// Values that each cover a stretch of numbered slots around a circle, and never overlap.
+// Entries that each cover a stretch of numbered slots around a circle, and never overlap.
 //
 // A function that has a `proved require` is `internal`, here and in ring.stet. If it were `pub`,
 // each user's release would have to prove its calls again. Nor may its condition call an ordinary
@@ -7,22 +7,29 @@
 
 part proofs/slots
 
-import sorted { Entry, Iter, SortedMap }
+import sorted { Iter, SortedMap }
 import ./circle { Circle, Direction, Stretch }
 
-pub data Booking<V: Owned> { width: Int, value: V }
+// An entry as the SortedMap gives it, keyed by the slot that it starts at. Other modules read it
+// only through `stretch_of` and `value_of`.
+pub type StoredEntry<V: Owned> = sorted.Entry<Int, Contents<V>>
 
-// A booking is stored under the slot that its stretch starts at.
-pub type Stored<V: Owned> = Entry<Int, Booking<V>>
+// What's stored under an entry's first slot.
+pub data Contents<V: Owned> { width: Int, value: V }
 
-pub fn stretch_of<V: Owned>(entry: Stored<V>) -> Stretch {
+pub fn stretch_of<V: Owned>(entry: StoredEntry<V>) -> Stretch {
   Stretch { start: entry.key, width: entry.value.width }
 }
 
-pub type Slots<V: Owned> { pub readonly circle: Circle, bookings: SortedMap<Int, Booking<V>> }
-  claim @bookings.is_valid()
+pub fn value_of<V: Owned>(entry: StoredEntry<V>) -> read V {
+  contents = entry.value
+  contents.value
+}
+
+pub type Slots<V: Owned> { pub readonly circle: Circle, by_start: SortedMap<Int, Contents<V>> }
+  claim @by_start.is_valid()
   claim every slot: Int {
-    if @bookings.has(slot) { @circle.has(slot) }
+    if @by_start.has(slot) { @circle.has(slot) }
   }
   claim every stretch: Stretch {
     if @is_entry(stretch) { @circle.is_in_range(stretch) }
@@ -33,13 +40,13 @@ pub fn Slots.new(circle: Circle) -> Slots<V> {
   claim result.circle == circle and result.size() == 0
   claim every slot: Int { result.stretch_at(slot) is none }
 
-  Slots { circle, bookings: SortedMap.new() }
+  Slots { circle, by_start: SortedMap.new() }
 }
 
-pub fn Slots.size(self) -> Size { @bookings.size }
+pub fn Slots.size(self) -> Size { @by_start.size }
 
 // Returns the entry that covers a slot.
-pub fn Slots.find(self, slot: Int) -> read Stored<V>? {
+pub fn Slots.find(self, slot: Int) -> read StoredEntry<V>? {
   require @circle.has(slot)
 
   claim if result is some(entry) {
@@ -60,7 +67,7 @@ pub fn Slots.get(self, slot: Int) -> read V? {
 
   claim identical(result, @value_at(slot))
 
-  (try @find(slot)).value.value
+  value_of(try @find(slot))
 }
 
 pub fn Slots.update(edit self, slot: Int, change: fn(edit V)) -> Bool {
@@ -75,8 +82,8 @@ pub fn Slots.update(edit self, slot: Int, change: fn(edit V)) -> Bool {
   }
 
   start = @find(slot)?.key else return false
-  edit booking = @bookings.get(start) else return false
-  change(edit booking.value)
+  edit contents = @by_start.get(start) else return false
+  change(edit contents.value)
   prove every stretch: Stretch { @is_entry(stretch) == (old self).is_entry(stretch) }
   true
 }
@@ -91,13 +98,13 @@ internal fn Slots.put(edit self, stretch: Stretch, take value: V) -> V? {
   claim @is_filled(stretch, old value)
 
   proof @can_hold(stretch)
-  replaced = @bookings.put(stretch.start, Booking { width: stretch.width, value })
+  replaced = @by_start.put(stretch.start, Contents { width: stretch.width, value })
   prove every other: Stretch {
     @is_entry(other) == (other == stretch or (old self).is_entry(other))
   }
 
-  booking = try take replaced
-  take booking.value
+  contents = try take replaced
+  take contents.value
 }
 
 internal fn Slots.remove(edit self, stretch: Stretch) -> V? {
@@ -106,13 +113,13 @@ internal fn Slots.remove(edit self, stretch: Stretch) -> V? {
   claim identical(result, (old self).value_at(stretch.start)) and @size() == (old self).size() - 1
   claim @differs_only_in(old self, stretch) and @is_free(stretch)
 
-  removed = @bookings.remove(stretch.start)
+  removed = @by_start.remove(stretch.start)
   prove every other: Stretch {
     @is_entry(other) == (other != stretch and (old self).is_entry(other))
   }
 
-  booking = try take removed
-  take booking.value
+  contents = try take removed
+  take contents.value
 }
 
 // Returns the first covered slot past a free stretch. If there's none, it's the slot at which a
@@ -129,7 +136,7 @@ internal fn Slots.neighbor(self, free: Stretch, direction: Direction) -> Int {
 }
 
 // Returns the first entry that's met on going round from `slot`, which may be one that covers it.
-pub fn Slots.seek(self, slot: Int, direction: Direction) -> read Stored<V>? {
+pub fn Slots.seek(self, slot: Int, direction: Direction) -> read StoredEntry<V>? {
   require @circle.has(slot)
 
   claim (result is none) == (@size() == 0)
@@ -143,28 +150,28 @@ pub fn Slots.seek(self, slot: Int, direction: Direction) -> read Stored<V>? {
 }
 
 // Returns the entry that starts at `slot`, or else the one whose start is met first.
-fn Slots.next_start(self, slot: Int, direction: Direction) -> read Stored<V>? {
+fn Slots.next_start(self, slot: Int, direction: Direction) -> read StoredEntry<V>? {
   require @circle.has(slot)
 
   claim (result is none) == (@size() == 0)
   claim if result is some(entry) { @holds(entry) and @is_next_start(slot, direction, entry.key) }
 
   match direction {
-    :clockwise => @bookings.iter().at_least(slot).first() else @bookings.first()
-    :counterclockwise => @bookings.iter().at_most(slot).descending().first() else @bookings.last()
+    :clockwise => @by_start.iter().at_least(slot).first() else @by_start.first()
+    :counterclockwise => @by_start.iter().at_most(slot).descending().first() else @by_start.last()
   }
 }
 
 // The entries along an arc, in two runs: those before it crosses zero, and those after.
-pub type Walk<V: Owned> { before_zero: Iter<Int, Booking<V>>, after_zero: Iter<Int, Booking<V>> }
+pub type Walk<V: Owned> { before_zero: Iter<Int, Contents<V>>, after_zero: Iter<Int, Contents<V>> }
   claim @before_zero.is_valid() and @after_zero.is_valid()
 
-pub spec fn Walk.remaining(self) -> [Stored<V>] {
+pub spec fn Walk.remaining(self) -> [StoredEntry<V>] {
   @before_zero.remaining() + @after_zero.remaining()
 }
 
 pub Walk<V> is Iterator {
-  fn next(edit self) -> read Stored<V>? {
+  fn next(edit self) -> read StoredEntry<V>? {
     claim if result is some(entry) {
       identical((old self).remaining(), [entry] + @remaining())
     } else {
@@ -227,24 +234,24 @@ fn Slots.walk_starts(self, start: Int, count: Int, direction: Direction) -> Walk
 
 // Returns the entries that start in the slots `low..high`, in the order that `direction` meets
 // them.
-fn Slots.run(self, low: Int, high: Int, direction: Direction) -> Iter<Int, Booking<V>> {
+fn Slots.run(self, low: Int, high: Int, direction: Direction) -> Iter<Int, Contents<V>> {
   claim result.is_valid() and @is_run(result.remaining(), low, high, direction)
 
-  ascending = @bookings.iter().at_least(low).less_than(high)
+  ascending = @by_start.iter().at_least(low).less_than(high)
   proof ascending.is_ascending_when_valid()
   prove @is_run(ascending.entries(), low, high, :clockwise)
   if direction == :clockwise { ascending } else { ascending.descending() }
 }
 
-pub spec fn Slots.holds(self, entry: Stored<V>) -> Bool {
-  @bookings.has(entry.key)
-    and @bookings.get(entry.key) is some(booking)
-    and identical(booking, entry.value)
+pub spec fn Slots.holds(self, entry: StoredEntry<V>) -> Bool {
+  @by_start.has(entry.key)
+    and @by_start.get(entry.key) is some(contents)
+    and identical(contents, entry.value)
 }
 
 // Whether some entry covers just this stretch.
 pub spec fn Slots.is_entry(self, stretch: Stretch) -> Bool {
-  @bookings.get(stretch.start) is some(booking) and booking.width == stretch.width
+  @by_start.get(stretch.start) is some(contents) and contents.width == stretch.width
 }
 
 // The stretch of the entry that covers a slot. A `proved require` uses it, so it calls no code.
@@ -267,7 +274,7 @@ pub spec fn Slots.stretch_at(self, slot: Int) -> Stretch? {
   claim result is none or @size() > 0
 
   if not (0 <= slot < @circle.period) { return none }
-  @bookings.entries()
+  @by_start.entries()
     .map(entry => Stretch { start: entry.key, width: entry.value.width })
     .first_where(stretch => @circle.covers(stretch, slot))
 }
@@ -277,7 +284,7 @@ pub spec fn Slots.value_at(self, slot: Int) -> V? {
 
   claim (result is none) == (@stretch_at(slot) is none)
 
-  (try @bookings.get((try @stretch_at(slot)).start)).value
+  (try @by_start.get((try @stretch_at(slot)).start)).value
 }
 
 pub spec fn Slots.differs_only_in(self, before: Slots<V>, stretch: Stretch) -> Bool {
@@ -358,7 +365,7 @@ spec fn Slots.has_no_overlap(self) -> Bool {
 // Whether no entry starts before `found`, on going round from `start`.
 spec fn Slots.is_next_start(self, start: Int, direction: Direction, found: Int) -> Bool {
   every other: Int {
-    if @bookings.has(other) {
+    if @by_start.has(other) {
       @circle.distance(start, found, direction) <= @circle.distance(start, other, direction)
     }
   }
@@ -366,14 +373,14 @@ spec fn Slots.is_next_start(self, start: Int, direction: Direction, found: Int) 
 
 spec fn Slots.is_run(
   self,
-  entries: [Stored<V>],
+  entries: [StoredEntry<V>],
   low: Int,
   high: Int,
   direction: Direction,
 ) -> Bool {
   (every entry in entries { @holds(entry) and low <= entry.key < high })
     and (every slot: Int {
-      if @bookings.has(slot) and low <= slot < high {
+      if @by_start.has(slot) and low <= slot < high {
         any entry in entries { entry.key == slot }
       }
     })
@@ -392,7 +399,7 @@ spec fn Slots.is_run(
 // first.
 pub spec fn Slots.is_sweep(
   self,
-  entries: [Stored<V>],
+  entries: [StoredEntry<V>],
   start: Int,
   count: Int,
   direction: Direction,
@@ -416,7 +423,7 @@ pub spec fn Slots.is_sweep(
 // Whether these are just the entries that start less than `count` from `start`, nearest first.
 spec fn Slots.is_sweep_of_starts(
   self,
-  entries: [Stored<V>],
+  entries: [StoredEntry<V>],
   start: Int,
   count: Int,
   direction: Direction,
@@ -425,7 +432,7 @@ spec fn Slots.is_sweep_of_starts(
     @holds(entry) and @circle.distance(start, entry.key, direction) < count
   })
     and (every slot: Int {
-      if @bookings.has(slot) and @circle.distance(start, slot, direction) < count {
+      if @by_start.has(slot) and @circle.distance(start, slot, direction) < count {
         any entry in entries { entry.key == slot }
       }
     })

@@ -36,21 +36,21 @@ pub proof fn CircleMap.entry_is_whole(self, key: Int, other: Int) {
 proof fn CircleMap.has_key_unless_empty(self) {
   claim (@size() == 0) == every key: Int { not @has(key) }
 
-  if @ring.slots.seek(0, :clockwise) is some(found) { @entry_is_held(found) }
+  if @ring.slots.seek(0, :clockwise) is some(stored) { @entry_is_held(stored) }
 }
 
-proof fn CircleMap.entry_is_held(self, found: Stored<V>) {
-  require @ring.slots.holds(found)
+proof fn CircleMap.entry_is_held(self, stored: StoredEntry<V>) {
+  require @ring.slots.holds(stored)
 
-  claim @frame.circle.is_in_range(stretch_of(found)) and @holds(entry_of(@frame, found))
+  claim @frame.circle.is_in_range(stretch_of(stored)) and @holds(entry_of(@frame, stored))
 
-  spec slots = stretch_of(found)
+  spec slots = stretch_of(stored)
   prove @ring.slots.is_entry(slots)
   spec key = @frame.keys_of(slots).start
   @frame.keeps_reach(key, slots, :clockwise)
   prove @ring.slots.stretch_at(@frame.slot_of(key)) == slots
   @key_has_its_slot(key)
-  prove identical(@ring.slots.value_at(@frame.slot_of(key)), some(found.value.value))
+  prove identical(@ring.slots.value_at(@frame.slot_of(key)), some(value_of(stored)))
 }
 
 proof fn CircleMap.first_slot_has_first_key(self, key: Int, direction: Direction, slots: Stretch) {
@@ -221,7 +221,7 @@ proof fn CircleMap.sweep_is_kept(
     @frame.keeps_distance(start, key, direction)
     if @ring.slots.stretch_at(@frame.slot_of(key)) is some(stretch) {
       @frame.circle.reach_is_least(origin, stretch, way, @frame.slot_of(key))
-      prove any found in slots { stretch_of(found) == stretch }
+      prove any stored in slots { stretch_of(stored) == stretch }
     }
   }
 }

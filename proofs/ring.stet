@@ -206,7 +206,7 @@ pub proof fn Ring.has_hop_unless_empty(self) {
     spec last = @slots.circle.last(stretch_of(entry))
     spec past = @slots.circle.past(stretch_of(entry), :clockwise)
     if @slots.seek(past, :clockwise) is some(next) {
-      prove @slots.are_neighbors(last, next.key, :clockwise)
+      prove @slots.are_neighbors(last, stretch_of(next).start, :clockwise)
     }
   }
 }

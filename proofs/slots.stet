@@ -76,7 +76,7 @@ proof fn Slots.is_reached_in_order(
 
 proof fn Slots.lengthened_arc_has_the_starts(
   self,
-  entries: [Stored<V>],
+  entries: [StoredEntry<V>],
   start: Int,
   count: Int,
   direction: Direction,
