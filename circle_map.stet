@@ -17,7 +17,8 @@ part calls/turning    // rotate, mirror
 
 // These hold the terms that the claims use, and the lemmas that prove them.
 part definitions
-part proofs/circle_map, proofs/gaps, proofs/room
+part proofs/circle_map, proofs/room
+part proofs/gaps, proofs/widest_gap, proofs/covering_arc
 
 import ./circle { Circle }
 import ./frame { Frame }

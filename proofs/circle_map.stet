@@ -225,64 +225,3 @@ proof fn CircleMap.sweep_is_kept(
     }
   }
 }
-
-// A lap that goes back from the highest position meets the keys from the highest down.
-proof fn CircleMap.lap_has_keys_in_order(self, lap: [Entry<V>], keys: [Int]) {
-  require @is_sweep(lap, -1, @period(), :counterclockwise)
-  require keys == lap.map(entry => entry.key).reversed()
-
-  claim @are_keys_in_order(keys)
-
-  prove every at in 0..keys.size { keys[at] == lap[lap.size - 1 - at].key and @is_key(keys[at]) }
-  prove every at in 0..lap.size { lap[at].key == keys[lap.size - 1 - at] }
-  prove every j in 0..keys.size {
-    every i in 0..j { keys[i] < keys[j] }
-  }
-}
-
-// The arcs from each key to the next are the map's gaps.
-proof fn CircleMap.keys_bound_the_gaps(self, keys: [Int], gaps: [Arc]) {
-  require @are_keys_in_order(keys), gaps.size == keys.size
-  require every at in 0..gaps.size {
-    gaps[at].start == keys[at]
-      and gaps[at].end == (if at + 1 < keys.size { keys[at + 1] } else { keys[0] })
-      and gaps[at].length == @frame.circle.stride(gaps[at].start, gaps[at].end, :clockwise)
-  }
-
-  claim gaps.sum(gap => gap.length) == if @is_empty() { 0 } else { @period() }
-  claim every gap in gaps { @is_gap(gap) }
-  claim gaps.map(gap => gap.start) == keys
-
-  if gaps.size > 0 { lengths_add_up(gaps[..gaps.size - 1], keys) }
-  prove if @at_or_next(0) is some(entry) { @is_key(entry.key) and keys.has(entry.key) }
-}
-
-// A key has only one gap, so a list with a gap for each key has them all.
-proof fn CircleMap.no_gap_is_left_out(self, keys: [Int], gaps: [Arc]) {
-  require @are_keys_in_order(keys), gaps.map(gap => gap.start) == keys
-  require every gap in gaps { @is_gap(gap) }
-
-  claim every gap: Arc { gaps.has(gap) == @is_gap(gap) } by { @gap_is_listed(keys, gaps, gap) }
-}
-
-proof fn CircleMap.gap_is_listed(self, keys: [Int], gaps: [Arc], arc: Arc) {
-  require @are_keys_in_order(keys), gaps.map(gap => gap.start) == keys
-  require every gap in gaps { @is_gap(gap) }
-
-  claim if @is_gap(arc) { gaps.has(arc) }
-
-  if @is_gap(arc) and keys.find(arc.start) is some(at) {
-    prove gaps[at].start == arc.start and @is_gap(gaps[at])
-    prove gaps[at] == arc
-  }
-}
-
-// The gaps that don't cross zero add up to the distance from the first key to the last.
-proof fn lengths_add_up(gaps: [Arc], keys: [Int]) {
-  require gaps.size < keys.size,
-    every at in 0..gaps.size { gaps[at].length == keys[at + 1] - keys[at] }
-
-  claim gaps.sum(gap => gap.length) == keys[gaps.size] - keys[0]
-
-  if gaps.size > 0 { lengths_add_up(gaps[..gaps.size - 1], keys) }
-}

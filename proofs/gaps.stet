@@ -1,6 +1,71 @@
-// Lemmas about the free positions of gaps, the widest gap and the covering arc.
+// Lemmas about the list of gaps, and about the positions that are in a gap.
 
 part of circle_map
+
+// --- The list of gaps ---
+
+// A lap that goes back from the highest position meets the keys from the highest down.
+proof fn CircleMap.lap_has_keys_in_order(self, lap: [Entry<V>], keys: [Int]) {
+  require @is_sweep(lap, -1, @period(), :counterclockwise)
+  require keys == lap.map(entry => entry.key).reversed()
+
+  claim @are_keys_in_order(keys)
+
+  prove every at in 0..keys.size { keys[at] == lap[lap.size - 1 - at].key and @is_key(keys[at]) }
+  prove every at in 0..lap.size { lap[at].key == keys[lap.size - 1 - at] }
+  prove every j in 0..keys.size {
+    every i in 0..j { keys[i] < keys[j] }
+  }
+}
+
+// The arcs from each key to the next are the map's gaps.
+proof fn CircleMap.keys_bound_the_gaps(self, keys: [Int], gaps: [Arc]) {
+  require @are_keys_in_order(keys), gaps.size == keys.size
+  require every at in 0..gaps.size {
+    gaps[at].start == keys[at]
+      and gaps[at].end == (if at + 1 < keys.size { keys[at + 1] } else { keys[0] })
+      and gaps[at].length == @frame.circle.stride(gaps[at].start, gaps[at].end, :clockwise)
+  }
+
+  claim gaps.sum(gap => gap.length) == if @is_empty() { 0 } else { @period() }
+  claim every gap in gaps { @is_gap(gap) }
+  claim gaps.map(gap => gap.start) == keys
+
+  if gaps.size > 0 { lengths_add_up(gaps[..gaps.size - 1], keys) }
+  prove if @at_or_next(0) is some(entry) { @is_key(entry.key) and keys.has(entry.key) }
+}
+
+// A key has only one gap, so a list with a gap for each key has them all.
+proof fn CircleMap.no_gap_is_left_out(self, keys: [Int], gaps: [Arc]) {
+  require @are_keys_in_order(keys), gaps.map(gap => gap.start) == keys
+  require every gap in gaps { @is_gap(gap) }
+
+  claim every gap: Arc { gaps.has(gap) == @is_gap(gap) } by { @gap_is_listed(keys, gaps, gap) }
+}
+
+proof fn CircleMap.gap_is_listed(self, keys: [Int], gaps: [Arc], arc: Arc) {
+  require @are_keys_in_order(keys), gaps.map(gap => gap.start) == keys
+  require every gap in gaps { @is_gap(gap) }
+
+  claim if @is_gap(arc) { gaps.has(arc) }
+
+  if @is_gap(arc) and keys.find(arc.start) is some(at) {
+    prove gaps[at].start == arc.start and @is_gap(gaps[at])
+    prove gaps[at] == arc
+  }
+}
+
+// The gaps that don't cross zero add up to the distance from the first key to the last.
+proof fn lengths_add_up(gaps: [Arc], keys: [Int]) {
+  require gaps.size < keys.size,
+    every at in 0..gaps.size { gaps[at].length == keys[at + 1] - keys[at] }
+
+  claim gaps.sum(gap => gap.length) == keys[gaps.size] - keys[0]
+
+  if gaps.size > 0 { lengths_add_up(gaps[..gaps.size - 1], keys) }
+}
+
+// --- The positions in a gap ---
 
 // The covered positions of a gap are just those of the entry at its start.
 proof fn CircleMap.gap_begins_with_its_entry(self, gap: Arc) {
@@ -103,202 +168,6 @@ spec fn CircleMap.last_in(self, gap: Arc) -> Int {
   @frame.circle.last(@stretch_for(gap.start))
 }
 
-// The two ends of the hop across a gap's free part.
-spec fn CircleMap.hop_of(self, gap: Arc) -> (Int, Int) {
-  (@frame.slot_of(@last_in(gap)), @frame.slot_of(gap.end))
-}
-
-proof fn CircleMap.edge_is_kept(self, key: Int, direction: Direction) {
-  claim @ring.slots.is_edge(@frame.slot_of(key), @frame.slot_direction(direction))
-    == (@stretch_at(key) is some(stretch) and @wrap(key) == @frame.circle.edge(stretch, direction))
-
-  if @ring.slots.stretch_at(@frame.slot_of(key)) is some(slots) {
-    @frame.keeps_reach(key, slots, direction)
-  }
-}
-
-proof fn CircleMap.hop_has_entries(self, start: Int, end: Int) {
-  require @ring.hops.has_along(start, end, @frame.slot_direction(:clockwise))
-
-  claim @frame.circle.has(start) and @frame.circle.has(end) and @is_key(@frame.key_of(end))
-  claim @stretch_at(@frame.key_of(start)) is some(stretch)
-    and @is_entry(stretch)
-    and @frame.circle.last(stretch) == @frame.key_of(start)
-
-  @ring.index_has_neighbors(start, end, @frame.slot_direction(:clockwise))
-  @edge_is_kept(@frame.key_of(start), :clockwise)
-  @edge_is_kept(@frame.key_of(end), :counterclockwise)
-}
-
-// An arc between keys is a gap exactly when the index has its hop, which is one longer than its
-// free part.
-proof fn CircleMap.gap_has_its_hop(self, arc: Arc) {
-  require @is_between_keys(arc)
-
-  spec start = @hop_of(arc).0
-  spec end = @hop_of(arc).1
-  spec direction = @frame.slot_direction(:clockwise)
-
-  claim @frame.circle.stride(start, end, direction) == @free_count(arc) + 1
-  claim @is_gap(arc) == @ring.hops.has_along(start, end, direction)
-
-  spec last = @last_in(arc)
-  prove @stretch_at(last) == @stretch_at(arc.start) and @free_count(arc) >= 0
-  prove @frame.circle.stride(last, arc.end, :clockwise) == @free_count(arc) + 1
-  @frame.keeps_stride(last, arc.end)
-  @ring.index_has_neighbors(start, end, direction)
-  @edge_is_kept(last, :clockwise)
-  @edge_is_kept(arc.end, :counterclockwise)
-  if @is_gap(arc) {
-    prove every slot in 0..@period() {
-      if @ring.slots.stretch_at(slot) is not none {
-        @free_count(arc) < @frame.circle.stride(start, slot, direction)
-      }
-    } by {
-      @is_outside_free_part(arc, @frame.key_of(slot))
-      @frame.keeps_stride(last, @frame.key_of(slot))
-    }
-  }
-
-  if @ring.hops.has_along(start, end, direction) {
-    prove every key in 0..@period() {
-      if @is_key(key) { not (0 < @distance(arc.start, key) < arc.length) }
-    } by {
-      @frame.keeps_stride(last, key)
-      prove @free_count(arc) < @frame.circle.stride(last, key, :clockwise)
-    }
-  }
-}
-
-// Whether `gap` has more free positions than `other`, or has as many and its entry ends no farther
-// from `origin`.
-spec fn CircleMap.ends_first(self, gap: Arc, other: Arc, origin: Int) -> Bool {
-  @free_count(gap) > @free_count(other)
-    or (@free_count(gap) == @free_count(other)
-      and @distance(origin, @last_in(gap)) <= @distance(origin, @last_in(other)))
-}
-
-spec fn CircleMap.is_widest_by_last_position(self, widest: Arc, origin: Int) -> Bool {
-  @is_gap(widest) and every gap: Arc {
-    if @is_gap(gap) { @ends_first(widest, gap, origin) }
-  }
-}
-
-// The index orders two gaps' hops as `widest_by_last_position` says that it does.
-proof fn CircleMap.order_is_kept(self, a: Arc, b: Arc, origin: Int) {
-  require @is_between_keys(a), @is_between_keys(b)
-
-  claim @ends_first(a, b, origin) == @ring.hops.comes_first(
-    @hop_of(a),
-    @hop_of(b),
-    @frame.slot_of(origin),
-    @frame.slot_direction(:clockwise),
-  )
-
-  @rank_is_kept(a, origin)
-  @rank_is_kept(b, origin)
-}
-
-// A gap's hop has the gap's own measures of how wide it is and how soon it's met.
-proof fn CircleMap.rank_is_kept(self, gap: Arc, origin: Int) {
-  require @is_between_keys(gap)
-
-  spec slots = @hop_of(gap)
-  spec direction = @frame.slot_direction(:clockwise)
-
-  claim @ring.hops.circle.stride(slots.0, slots.1, direction) == @free_count(gap) + 1
-  claim @ring.hops.circle.distance(@frame.slot_of(origin), slots.0, direction)
-    == @distance(origin, @last_in(gap))
-
-  @gap_has_its_hop(gap)
-  @frame.keeps_distance(origin, @last_in(gap), :clockwise)
-}
-
-// Entries end in the order that they start, except for one that `ties_from` is partway through.
-proof fn CircleMap.tie_goes_by_keys(self, first: Arc, ties_from: Int) {
-  require @is_widest_by_last_position(first, ties_from)
-
-  spec is_behind = 0 < @distance(first.start, ties_from) < first.length and @has(ties_from)
-
-  claim if not is_behind {
-    every gap: Arc {
-      if @is_gap(gap) { @is_chosen_over(first, gap, ties_from) }
-    }
-  }
-
-  claim if is_behind {
-    every second: Arc {
-      every gap: Arc {
-        if @is_gap(second) and @is_gap(gap) and @ends_first(second, gap, first.end) {
-          @is_chosen_over(second, gap, ties_from)
-        }
-      }
-    }
-  }
-
-  @gap_begins_with_its_entry(first)
-  if is_behind {
-    prove every second: Arc {
-      every gap: Arc {
-        if @is_gap(second) and @is_gap(gap) and @ends_first(second, gap, first.end) {
-          @is_chosen_over(second, gap, ties_from)
-        }
-      }
-    } by {
-      @covered_origin_moves_to_end(first, second, gap, ties_from)
-    }
-  } else {
-    prove @wrap(ties_from) == first.start or not @covers(@stretch_for(first.start), ties_from) by {
-      prove @has(ties_from) or not @covers(@stretch_for(first.start), ties_from)
-    }
-
-    prove every gap: Arc {
-      if @is_gap(gap) { @is_chosen_over(first, gap, ties_from) }
-    } by {
-      @starts_in_order(first, gap, ties_from)
-    }
-  }
-}
-
-proof fn CircleMap.covered_origin_moves_to_end(self, first: Arc, a: Arc, b: Arc, ties_from: Int) {
-  require @is_gap(first), 0 < @distance(first.start, ties_from) < first.length
-  require @is_key(a.start), @is_key(b.start), @ends_first(a, b, first.end)
-
-  claim @is_chosen_over(a, b, ties_from)
-
-  prove not (0 < @distance(first.start, a.start) < first.length)
-  prove not (0 < @distance(first.start, b.start) < first.length)
-  prove @distance(ties_from, a.start)
-    == @distance(ties_from, first.end) + @distance(first.end, a.start)
-  prove @distance(ties_from, b.start)
-    == @distance(ties_from, first.end) + @distance(first.end, b.start)
-  prove first.end == a.start or not @covers(@stretch_for(a.start), first.end)
-
-  @starts_in_order(a, b, first.end)
-}
-
-proof fn CircleMap.starts_in_order(self, a: Arc, b: Arc, origin: Int) {
-  require @is_key(a.start), @is_key(b.start)
-
-  claim if (@wrap(origin) == a.start or not @covers(@stretch_for(a.start), origin))
-      and @distance(origin, @last_in(a)) <= @distance(origin, @last_in(b)) {
-    @distance(origin, a.start) <= @distance(origin, b.start)
-  }
-}
-
-// The rest of the circle from a gap's free part holds every covered position.
-proof fn CircleMap.rest_holds_every_key(self, gap: Arc) {
-  require @is_gap(gap)
-
-  claim @has(@last_in(gap)) and @stretch_for(@last_in(gap)).start == gap.start
-  claim @distance(gap.end, @last_in(gap)) == @period() - 1 - @free_count(gap)
-  claim every key: Int {
-    if @has(key) { @distance(gap.end, key) < @period() - @free_count(gap) }
-  } by {
-    @is_outside_free_part(gap, key)
-  }
-}
-
 proof fn CircleMap.is_outside_free_part(self, gap: Arc, key: Int) {
   require @is_gap(gap), @has(key)
 
@@ -306,97 +175,4 @@ proof fn CircleMap.is_outside_free_part(self, gap: Arc, key: Int) {
   claim @free_count(gap) < @frame.circle.stride(@last_in(gap), @wrap(key), :clockwise)
 
   @gap_begins_with_its_entry(gap)
-}
-
-proof fn CircleMap.no_shorter_arc_holds_every_key(self, most_free: Int) {
-  require not @is_empty(),
-    every gap: Arc {
-      if @is_gap(gap) { @free_count(gap) <= most_free }
-    }
-
-  claim every start: Int {
-    any key: Int {
-      @has(key) and @distance(start, key) >= @period() - 1 - most_free
-    }
-  } by {
-    @reaches_past_a_gap(start, most_free)
-  }
-}
-
-// An arc from `start` that holds every covered position leaves out at most one gap's free part.
-proof fn CircleMap.reaches_past_a_gap(self, start: Int, most_free: Int) {
-  require not @is_empty(),
-    every gap: Arc {
-      if @is_gap(gap) { @free_count(gap) <= most_free }
-    }
-
-  claim any key: Int {
-    @has(key) and @distance(start, key) >= @period() - 1 - most_free
-  }
-
-  spec behind = @frame.circle.advance(@wrap(start), 1, :counterclockwise)
-  @key_is_in_a_gap(behind)
-  prove every gap: Arc {
-    if @is_gap(gap) and @distance(gap.start, behind) < gap.length {
-      any key: Int {
-        @has(key) and @distance(start, key) >= @period() - 1 - most_free
-      }
-    }
-  } by {
-    @gap_begins_with_its_entry(gap)
-    spec farthest = if @has(behind) { behind } else { @last_in(gap) }
-    prove @has(farthest) and @distance(start, farthest) >= @period() - 1 - @free_count(gap)
-  }
-}
-
-proof fn CircleMap.no_tied_arc_ends_sooner(self, widest: Arc, ties_from: Int) {
-  require @is_gap(widest),
-    every gap: Arc {
-      if @is_gap(gap) { @is_chosen_over(widest, gap, ties_from) }
-    }
-
-  claim every end: Int {
-    if @can_cover_up_to(end, @period() - 1 - @free_count(widest)) {
-      @distance(ties_from, widest.start) <= @distance(ties_from, @stretch_for(end).start)
-    }
-  } by {
-    @key_is_in_a_gap(end)
-    prove every gap: Arc {
-      if @is_gap(gap) and @distance(gap.start, end) < gap.length {
-        @distance(ties_from, widest.start) <= @distance(ties_from, @stretch_for(end).start)
-      }
-    } by {
-      @tied_arc_ends_at_a_gap(widest, gap, ties_from, end)
-    }
-  }
-}
-
-// An arc that holds every covered position leaves out at most the free part that its end is in.
-proof fn CircleMap.tied_arc_ends_at_a_gap(self, widest: Arc, gap: Arc, ties_from: Int, end: Int) {
-  require @is_gap(gap),
-    @distance(gap.start, end) < gap.length,
-    @is_chosen_over(widest, gap, ties_from)
-  require @can_cover_up_to(end, @period() - 1 - @free_count(widest))
-
-  claim @distance(ties_from, widest.start) <= @distance(ties_from, @stretch_for(end).start)
-
-  @gap_begins_with_its_entry(gap)
-  spec past = @frame.circle.advance(@wrap(end), 1, :clockwise)
-  spec entry = @stretch_for(gap.start)
-  spec offset = @distance(gap.start, end)
-  prove @has(gap.end) and @distance(gap.end, end) <= @period() - 1 - @free_count(widest)
-  prove @distance(gap.end, end) == @period() - gap.length + offset
-
-  // The arc is too short to reach the free part, so it ends in the gap's entry.
-  prove offset < entry.width
-  prove @covers(entry, end)
-  @entry_is_whole(gap.start, end)
-  prove @distance(past, end) == @period() - 1
-
-  // The position past its end is only covered if the whole circle is.
-  prove not @has(past) or @free_count(widest) == 0
-  prove offset + 1 == entry.width or @distance(gap.start, past) == offset + 1
-
-  // So it leaves out just this gap's free part, which ties with the widest.
-  prove @free_count(gap) == @free_count(widest)
 }
