@@ -17,7 +17,7 @@ part calls/turning    // rotate, mirror
 
 // These hold the terms that the claims use, and the lemmas that prove them.
 part definitions
-part proofs/circle_map, proofs/room
+part proofs/circle_map, proofs/pairs, proofs/room, proofs/search
 part proofs/gaps, proofs/widest_gap, proofs/covering_arc
 
 import ./circle { Circle }

@@ -1,6 +1,8 @@
 // Says which slot each key is stored in. Rotating or mirroring a map changes only this, which is
 // why neither has to touch an entry.
 
+part proofs/frame
+
 import ./circle { Circle, Direction, Stretch }
 
 // Key 0 is in the slot `zero`, and the keys increase from there in the direction `ascending`.
@@ -81,34 +83,4 @@ pub fn Frame.mirrored(self, axis: Int) -> Frame {
   // The new key 0 is the old key 2 * axis.
   zero = @circle.advance(@slot_of(axis), @circle.wrap(axis), @ascending)
   Frame { circle: @circle, zero, ascending: @ascending.opposite() }
-}
-
-// Keys are as far apart as their slots are.
-pub proof fn Frame.keeps_distance(self, start: Int, end: Int, direction: Direction) {
-  claim @circle.distance(@slot_of(start), @slot_of(end), @slot_direction(direction))
-    == @circle.distance(@circle.wrap(start), @circle.wrap(end), direction)
-}
-
-// A key is as far from a stretch as its slot is, and is at the same end of it.
-pub proof fn Frame.keeps_reach(self, key: Int, slots: Stretch, direction: Direction) {
-  require @circle.is_in_range(slots)
-
-  spec keys = @keys_of(slots)
-
-  claim @circle.covers(keys, @circle.wrap(key)) == @circle.covers(slots, @slot_of(key))
-  claim @circle.reach(@circle.wrap(key), keys, direction)
-    == @circle.reach(@slot_of(key), slots, @slot_direction(direction))
-  claim (@circle.wrap(key) == @circle.edge(keys, direction))
-    == (@slot_of(key) == @circle.edge(slots, @slot_direction(direction)))
-}
-
-pub proof fn Frame.keeps_stride(self, start: Int, end: Int) {
-  claim @circle.stride(@slot_of(start), @slot_of(end), @slot_direction(:clockwise))
-    == @circle.stride(@circle.wrap(start), @circle.wrap(end), :clockwise)
-}
-
-pub proof fn Frame.keys_end_at_edge(self, slots: Stretch) {
-  require @circle.is_in_range(slots)
-
-  claim @circle.last(@keys_of(slots)) == @key_of(@circle.edge(slots, @ascending))
 }

@@ -68,27 +68,6 @@ proof fn CircleMap.first_slot_has_first_key(self, key: Int, direction: Direction
   }
 }
 
-proof fn CircleMap.entry_is_passed_over(
-  self,
-  key: Int,
-  direction: Direction,
-  first: Stretch,
-  second: Stretch,
-) {
-  require @is_entry(first), @covers(first, key)
-  require @is_entry(second), @is_first_from(@frame.circle.past(first, direction), second, direction)
-
-  claim @stretch_at(key) == first
-  claim every other: Int {
-    if @has(other) and not @covers(first, other) {
-      0 < @reach(key, second, direction) <= @distance(key, other, direction)
-    }
-  } by {
-    spec past = @frame.circle.past(first, direction)
-    prove @reach(past, second, direction) <= @distance(past, other, direction)
-  }
-}
-
 // The slots that a change at `key` acts on.
 spec fn CircleMap.slots_for(self, key: Int) -> Stretch {
   @ring.slots.stretch_at(@frame.slot_of(key)) else Stretch { start: @frame.slot_of(key), width: 1 }
@@ -124,34 +103,6 @@ proof fn CircleMap.change_is_kept(self, before: CircleMap<V>, key: Int) {
 
   before.key_has_its_slot(key)
   @changed_slots_are_kept(before, before.slots_for(key))
-}
-
-// While every width is 1, a `put` changes just one position.
-proof fn CircleMap.pair_is_added(self, before: CircleMap<V>, pairs: [(Int, V)], at: Int) {
-  spec key = pairs[at].0
-
-  require 0 <= at < pairs.size, before.is_map_of(pairs[..at]), @differs_only_at(before, key)
-  require identical(@get(key), some(pairs[at].1)), @stretch_at(key) == before.stretch_for(key)
-
-  claim @is_map_of(pairs[..at + 1])
-
-  // Whether or not the key was there, the `put` acted on its position alone.
-  prove before.stretch_for(key) == Stretch { start: @wrap(key), width: 1 }
-  prove every other: Int {
-    if @wrap(other) == @wrap(key) {
-      identical(@get(other), @get(key)) and @stretch_at(other) == @stretch_at(key)
-    } else {
-      identical(@get(other), before.get(other)) and @stretch_at(other) == before.stretch_at(other)
-    }
-  }
-
-  prove every other: Int {
-    @has(other) == any pair in pairs[..at + 1] { @wrap(pair.0) == @wrap(other) }
-  }
-
-  prove every other: Int {
-    if @stretch_at(other) is some(stretch) { stretch.width == 1 }
-  }
 }
 
 proof fn CircleMap.is_free_in_slots(self, slots: Stretch) {
