@@ -123,21 +123,11 @@ fn CircleMap.widest_by_last_position(self, origin: Int) -> Arc? {
   claim if result is some(widest) { @is_widest_by_last_position(widest, origin) }
 
   proof @ring.has_hop_unless_empty()
-  slots = try @ring.hops.longest(@frame.slot_of(origin), @frame.slot_direction(:clockwise))
-  proof @hop_has_entries(slots.0, slots.1)
-  start = (try @find_stretch(@frame.key_of(slots.0))).start
-  end = @frame.key_of(slots.1)
+  hop = try @ring.hops.longest(@frame.slot_of(origin), @frame.slot_direction(:clockwise))
+  proof @hop_has_entries(hop.0, hop.1)
+  start = (try @find_stretch(@frame.key_of(hop.0))).start
+  end = @frame.key_of(hop.1)
   widest = Arc { start, end, length: @frame.circle.clockwise_stride(start, end) }
-
-  // The gap between these keys has the hop that the index gave.
-  prove @is_between_keys(widest) and @hop_of(widest) == slots
-  proof @gap_has_its_hop(widest)
-  prove every gap: Arc {
-    if @is_gap(gap) { @ends_first(widest, gap, origin) }
-  } by {
-    @gap_has_its_hop(gap)
-    @order_is_kept(widest, gap, origin)
-  }
-
+  proof @longest_hop_is_in_widest_gap(hop, widest, origin)
   widest
 }

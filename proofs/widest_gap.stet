@@ -83,6 +83,31 @@ spec fn CircleMap.is_widest_by_last_position(self, widest: Arc, origin: Int) -> 
   }
 }
 
+// The gap that has the index's longest hop is the widest.
+proof fn CircleMap.longest_hop_is_in_widest_gap(self, hop: (Int, Int), widest: Arc, origin: Int) {
+  spec direction = @frame.slot_direction(:clockwise)
+
+  require @is_between_keys(widest), @hop_of(widest) == hop
+  require @ring.hops.has_along(hop.0, hop.1, direction)
+  require every start: Int {
+    every end: Int {
+      if @ring.hops.has_along(start, end, direction) {
+        @ring.hops.comes_first(hop, (start, end), @frame.slot_of(origin), direction)
+      }
+    }
+  }
+
+  claim @is_widest_by_last_position(widest, origin)
+
+  @gap_has_its_hop(widest)
+  prove every gap: Arc {
+    if @is_gap(gap) { @ends_first(widest, gap, origin) }
+  } by {
+    @gap_has_its_hop(gap)
+    @order_is_kept(widest, gap, origin)
+  }
+}
+
 // The index orders two gaps' hops as `widest_by_last_position` says that it does.
 proof fn CircleMap.order_is_kept(self, a: Arc, b: Arc, origin: Int) {
   require @is_between_keys(a), @is_between_keys(b)
