@@ -383,12 +383,17 @@ pub proof fn arc_rotates(
 ) {
   require is_moved(map, amount, ends.0, moved.0), is_moved(map, amount, ends.1, moved.1)
 
+  spec turned = rotated(map, amount)
   spec before = map.arc(ends.0, ends.1, direction)
-  spec after = rotated(map, amount).arc(moved.0, moved.1, direction)
+  spec after = turned.arc(moved.0, moved.1, direction)
 
   claim are_moved_entries(map, amount, before.remaining(), after.remaining())
 
-  distances_are_kept(map, amount, ends, moved)
+  spec turn = turn_of(map, amount)
+  turn.is_rotation(map, turned, amount)
+  turn.is_move(map, amount, ends.0, moved.0)
+  turn.is_move(map, amount, ends.1, moved.1)
+  turn.keeps_distance(map, turned, ends, moved, direction)
   sweep_rotates(
     map,
     amount,

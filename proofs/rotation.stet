@@ -141,21 +141,6 @@ proof fn Turn.can_be_undone(self, map: CircleMap<Int>, turned: CircleMap<Int>) {
   }
 }
 
-proof fn distances_are_kept(
-  map: CircleMap<Int>,
-  amount: Int,
-  before: (Int, Int),
-  after: (Int, Int),
-) {
-  require is_moved(map, amount, before.0, after.0), is_moved(map, amount, before.1, after.1)
-
-  claim map.distance(before.0, before.1) == map.distance(after.0, after.1)
-
-  spec circle = Circle { period: map.period() }
-  circle.wraps_to_rotation(before.0, amount, after.0)
-  circle.wraps_to_rotation(before.1, amount, after.1)
-}
-
 proof fn Turn.keeps_reach(
   self,
   circle: Circle,
