@@ -14,7 +14,11 @@ pub data FreePart { start: Int, count: Distance }
 pub fn CircleMap.gaps(self) -> List<Arc> {
   claim result.sum(gap => gap.length) == if @is_empty() { 0 } else { @period() }
   claim every gap: Arc { result.has(gap) == @is_gap(gap) }
+
+  // This follows from the claim above. It stays because a user's proof that goes through the list
+  // can use it as it stands, with no search.
   claim every gap in result { @is_gap(gap) }
+
   claim @are_keys_in_order(result.map(gap => gap.start))
 
   // A clockwise lap from 0 would begin with the highest key, if that entry crossed zero.
