@@ -4,7 +4,7 @@
 // returns is always from 0 to period - 1. An entry covers one or more positions, clockwise from its
 // key, and no position is covered by two entries.
 
-// The package's `must` lines are in proved.stet.
+// The package's `must` lines have to stay in proved.stet. See "Release rules" in AGENTS.md.
 pub module
 
 // This file makes a map and measures its circle. Its other calls are grouped by job.
@@ -119,6 +119,8 @@ pub fn CircleMap.separation(self, a: Int, b: Int) -> Distance {
 // Returns the positions of the entry that covers `key`.
 fn CircleMap.find_stretch(self, key: Int) -> Stretch? {
   claim result == @stretch_at(key)
+
+  // This short claim removes guards. See "Release rules" in AGENTS.md.
   claim if result is some(stretch) { @frame.circle.is_in_range(stretch) }
 
   proof @key_has_its_slot(key)

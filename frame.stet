@@ -47,7 +47,9 @@ pub fn Frame.slot_direction(self, direction: Direction) -> Direction {
 
 // Returns the frame in which each slot's key is greater by `amount`.
 pub fn Frame.rotated(self, amount: Int) -> Frame {
+  // This short claim removes guards. See "Release rules" in AGENTS.md.
   claim result.circle == @circle
+
   claim every key: Int {
     every moved: Int {
       if @circle.is_same(moved, key + amount) { result.slot_of(moved) == @slot_of(key) }
@@ -65,7 +67,9 @@ pub fn Frame.rotated(self, amount: Int) -> Frame {
 
 // Returns the frame in which each slot's key is as far from `axis` as it was, on the other side.
 pub fn Frame.mirrored(self, axis: Int) -> Frame {
+  // This short claim removes guards. See "Release rules" in AGENTS.md.
   claim result.circle == @circle
+
   claim every key: Int {
     every moved: Int {
       if @circle.is_same(moved, 2 * axis - key) { result.slot_of(moved) == @slot_of(key) }

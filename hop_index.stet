@@ -99,6 +99,7 @@ pub spec fn HopIndex.has(self, start: Int, end: Int) -> Bool {
   claim if result { @circle.has(start) and @circle.has(end) }
 
   // Numbers here have no limit, and a user's project may fail to show that they fit `@circle.has`.
+  // See "Release rules" in AGENTS.md.
   0 <= start < @circle.period
     and 0 <= end < @circle.period
     and @hops.has((@circle.stride(start, end, :clockwise), start))

@@ -1,7 +1,7 @@
 // Laws that cover several calls. This file isn't a `pub module`, so it's only here for its proofs.
 
-// These cover every module that this one imports. In circle_map.stet, they would have each user's
-// project prove the package again, and a proof that it missed would stop their release.
+// These cover every module that this one imports. In circle_map.stet, they could stop a user's
+// release. See "Release rules" in AGENTS.md.
 must only panic explicitly
 must terminate
 

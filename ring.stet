@@ -45,6 +45,8 @@ pub fn Ring.put(edit self, slot: Int, take value: V) -> V? {
   none
 }
 
+// Adds an entry in a free stretch.
+// It's `internal` because it has a `proved require`. See "Release rules" in AGENTS.md.
 internal fn Ring.insert(edit self, stretch: Stretch, take value: V) {
   require @slots.circle.is_in_range(stretch)
   proved require @slots.is_free(stretch)

@@ -1,9 +1,4 @@
 // Entries that each cover a stretch of numbered slots around a circle, and never overlap.
-//
-// A function that has a `proved require` is `internal`, here and in ring.stet. If it were `pub`,
-// each user's release would have to prove its calls again. Nor may its condition call an ordinary
-// function, even through a spec function. A user's project doesn't take such a call to return, and
-// then can't use the package's claims to meet a `must` line.
 
 part proofs/slots
 
@@ -89,7 +84,9 @@ pub fn Slots.update(edit self, slot: Int, change: fn(edit V)) -> Bool {
 }
 
 // Stores a value in a stretch that's free, or in place of the one that has just that stretch.
+// It's `internal` because it has a `proved require`. See "Release rules" in AGENTS.md.
 internal fn Slots.put(edit self, stretch: Stretch, take value: V) -> V? {
+  // `is_entry` calls code, which a `proved require` can't. See "Release rules" in AGENTS.md.
   proved require @stretch_at(stretch.start) == stretch or @is_free(stretch)
 
   claim identical(result, (old self).value_at(stretch.start))
@@ -107,7 +104,10 @@ internal fn Slots.put(edit self, stretch: Stretch, take value: V) -> V? {
   take contents.value
 }
 
+// Removes the entry that has just this stretch, and returns its value.
+// It's `internal` because it has a `proved require`. See "Release rules" in AGENTS.md.
 internal fn Slots.remove(edit self, stretch: Stretch) -> V? {
+  // `is_entry` calls code, which a `proved require` can't. See "Release rules" in AGENTS.md.
   proved require @stretch_at(stretch.start) == stretch
 
   claim identical(result, (old self).value_at(stretch.start)) and @size() == (old self).size() - 1
@@ -124,6 +124,7 @@ internal fn Slots.remove(edit self, stretch: Stretch) -> V? {
 
 // Returns the first covered slot past a free stretch. If there's none, it's the slot at which a
 // whole turn comes back to that stretch.
+// It's `internal` because it has a `proved require`. See "Release rules" in AGENTS.md.
 internal fn Slots.neighbor(self, free: Stretch, direction: Direction) -> Int {
   require @circle.is_in_range(free)
   proved require @is_free(free)
@@ -254,7 +255,8 @@ pub spec fn Slots.is_entry(self, stretch: Stretch) -> Bool {
   @by_start.get(stretch.start) is some(contents) and contents.width == stretch.width
 }
 
-// The stretch of the entry that covers a slot. A `proved require` uses it, so it calls no code.
+// The stretch of the entry that covers a slot. A `proved require` uses it, so it writes out
+// `Circle.has` and `stretch_of` and calls no code. See "Release rules" in AGENTS.md.
 pub spec fn Slots.stretch_at(self, slot: Int) -> Stretch? {
   opaque
 
@@ -312,7 +314,8 @@ pub spec fn Slots.is_filled(self, stretch: Stretch, value: V) -> Bool {
   }
 }
 
-// A `proved require` uses this, so it calls no code.
+// Whether a stretch is in range and no entry covers any of it. A `proved require` uses this, so it
+// writes out `is_in_range` and calls no code. See "Release rules" in AGENTS.md.
 pub spec fn Slots.is_free(self, stretch: Stretch) -> Bool {
   0 <= stretch.start < @circle.period
     and 1 <= stretch.width <= @circle.period

@@ -114,10 +114,14 @@ pub fn CircleMap.find_room(
 
 // Returns the stretch of the first entry that covers any of the `width` positions from `key`.
 fn CircleMap.first_clash(self, key: Int, width: Int) -> Stretch? {
+  // `@period()` is code, which a `proved require` can't call. See "Release rules" in AGENTS.md.
   proved require 1 <= width <= @frame.circle.period
 
   claim (result is none) == @has_room(key, width)
+
+  // This short claim removes guards. See "Release rules" in AGENTS.md.
   claim if result is some(taken) { @frame.circle.is_in_range(taken) }
+
   claim if result is some(taken) {
     @is_entry(taken)
       and @is_first_from(key, taken, :clockwise)
@@ -130,7 +134,10 @@ fn CircleMap.first_clash(self, key: Int, width: Int) -> Stretch? {
 
 // Returns the stretch of the first entry besides `own` that's met, on going clockwise from `key`.
 fn CircleMap.first_other(self, key: Int, own: Stretch) -> Stretch? {
+  // This short claim removes guards. See "Release rules" in AGENTS.md.
   claim if result is some(other) { @frame.circle.is_in_range(other) }
+
+  // `is_entry` calls code, so by the same rules it's a condition here, and not a `proved require`.
   claim if @is_entry(own) and result is some(other) {
     @is_entry(other) and @is_first_other(key, own, other)
   }

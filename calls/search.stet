@@ -8,6 +8,8 @@ pub fn CircleMap.at_or_next(self, key: Int, direction: Direction = :clockwise) -
   claim (result is none) == @is_empty()
   claim if result is some(entry) { @holds(entry) }
   claim if result is some(entry) { @is_first_from(key, entry.stretch(), direction) }
+
+  // This short claim removes guards. See "Release rules" in AGENTS.md.
   claim if result is some(entry) { 0 <= entry.key < @period() and 1 <= entry.width <= @period() }
 
   stored = try @ring.slots.seek(@frame.slot_of(key), @frame.slot_direction(direction))

@@ -1,5 +1,7 @@
 // A boat keeps the bearings of what it can see, in degrees clockwise from its bow.
 
+// A program doesn't need this line to use the map. It's here so that the package's guards are
+// proved for Text values too. See "Release rules" in AGENTS.md.
 must only panic explicitly
 
 import circle_map { CircleMap }

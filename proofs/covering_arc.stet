@@ -79,6 +79,8 @@ proof fn CircleMap.no_tied_arc_ends_sooner(self, widest: Arc, ties_from: Int) {
 }
 
 // An arc that holds every covered position leaves out at most the free part that its end is in.
+// The steps are small so that a user's project can find the proof. See "Release rules" in
+// AGENTS.md.
 proof fn CircleMap.tied_arc_ends_at_a_gap(self, widest: Arc, gap: Arc, ties_from: Int, end: Int) {
   require @is_gap(gap),
     @distance(gap.start, end) < gap.length,

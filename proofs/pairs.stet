@@ -1,4 +1,5 @@
-// Why `of_pairs` makes a map of just its pairs.
+// Why `of_pairs` makes a map of just its pairs. A user's project needs these steps to find the
+// proof again. See "Release rules" in AGENTS.md.
 
 part of circle_map
 

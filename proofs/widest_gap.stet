@@ -123,7 +123,8 @@ proof fn CircleMap.order_is_kept(self, a: Arc, b: Arc, origin: Int) {
   @rank_is_kept(b, origin)
 }
 
-// A gap's hop has the gap's own measures of how wide it is and how soon it's met.
+// A gap's hop has the gap's own measures of how wide it is and how soon it's met. This is a lemma
+// of its own so that a user's project can find the proof above. See "Release rules" in AGENTS.md.
 proof fn CircleMap.rank_is_kept(self, gap: Arc, origin: Int) {
   require @is_between_keys(gap)
 

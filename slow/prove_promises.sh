@@ -4,6 +4,7 @@
 #
 # A user's project proves the package's claims again for its own values, without proofs/found/. So
 # this fails if one of them is only proved by the longer search of `--thorough`.
+# See "Release rules" in AGENTS.md.
 . test/user/project.sh
 
 for kind in ${*:-$(value_kinds)}; do
