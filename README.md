@@ -1,7 +1,18 @@
 # circle_map
-An ordered map whose integer keys wrap around, for compass bearings, times of the week and positions on a loop. An entry covers one position or a stretch of them, and no two overlap. The map finds the next entry, the nearest one, all those along an arc or room for another, always knows its widest gap, and rotates or mirrors in constant time.
+This Stet package is an ordered map whose integer keys wrap around. It suits compass bearings, times of the week and positions on a loop, which have no first or last value.
 
-Add it to a Stet project with `stet add PATH/TO/THIS/FOLDER local/circle_map`. Then:
+You choose the *period*, which is the number of positions around the circle, and store values at them. An entry covers one position or a stretch of them, and no two entries overlap. The map finds the next entry, the nearest one, all those along an arc, or room for another. It always knows its widest gap, and it rotates or mirrors in constant time.
+
+## Getting started
+In your project's folder, add the package:
+
+```sh
+stet add PATH/TO/THIS/FOLDER local/circle_map
+```
+
+That reports a call of `panic`, and some guards and loops that it hasn't proved. They need nothing from you, as "What's proved" explains below.
+
+This program keeps three bearings on a compass. Put it in src/main.stet, and run it with `stet run`.
 
 <!-- example: compass -->
 ```stet
@@ -129,29 +140,27 @@ Memory depends on the number of entries, and no cost depends on a width, the per
 With a million random keys, bench/main.stet took about 5 µs for a `book`, a `put` or a `remove`, 14 µs for a `rebook`, 1 µs for a search, 2 µs to find room close by, 0.2 µs for `widest_gap`, 10 ns to rotate and mirror, and 80 MB in all.
 
 ## What's proved
-- Two keys are the same exactly when they differ by whole periods. No position is covered by two entries, and each position that an entry covers gives its value.
-- `put`, `remove` and `update` change the entry that covers the given key and no other. A `put` or an `update` keeps its key and width, and a removal frees all of it. `of_pairs` has just the keys that it's given, each with its last value and a width of 1.
-- `book` succeeds exactly when the width is from 1 to the period and all of the positions are free, and then adds just that entry. Otherwise it leaves the map as it was, and fails as described above.
-- `rebook` succeeds exactly when an entry covers the position, the width is from 1 to the period and no other entry covers any of the new positions. The entry then has just that key and width, and the value that it had. The positions that it gave up are free, and no other entry changes. Otherwise it changes nothing, and fails as described above. Giving an entry its own key and width succeeds, and every position keeps its entry.
-- A key that `find_room` offers can be booked, no key before it can, and it returns none only if no key can.
-- `at_or_next` and `next` skip no entry, and `nearest` returns the one with the closest covered position, with a tie going clockwise.
-- `arc`, `sweep` and `iter` give every entry that covers a position in their range once, in the order first met, and no other.
-- `gaps` gives the gap after each key, in order, and `free_part` gives just a gap's uncovered positions. In a nonempty map the gaps add up to exactly one period, and so do the widths and the free positions.
-- `widest_gap` is a gap with no key inside it, none has more free positions, and a tie goes as described above.
-- `covering_arc` holds every covered position, and no shorter arc does. It's the whole circle except for the free part of `widest_gap`, so a tie goes the same way. Its ends are covered positions, from 0 to period - 1.
-- `rotate` and `mirror` move every entry as described, and keep its width.
-- Rotating the map and a query together rotates the answer. That holds for each search, each iterator, `find_room` and `free_part`, and for `widest_gap` and `covering_arc` if `ties_from` is rotated too. `gaps` lists the same gaps, rotated, though another may now come first.
-- The package's own arithmetic never overflows, for any key, width, period, rotation or axis, and every call ends.
-- No call with valid arguments panics, short of running out of memory, and any width is a valid argument. For `book`, `rebook`, `put` and `remove`, that's proved up to 2^47 entries. It isn't proved for `of_pairs`, which only calls `new` and `put`.
+- Two keys are the same exactly when they differ by whole periods, and no position is covered by two entries.
+- `of_pairs`, `put`, `remove`, `book` and `rebook` make just the change that the table describes, and `update` changes no other entry. `book` and `rebook` fail exactly when it says, and then change nothing.
+- A key that `find_room` offers can be booked, and no room is passed over.
+- `at_or_next`, `next` and `nearest` skip no entry, and a tie for nearest goes clockwise. `arc`, `sweep` and `iter` give just the entries in their range, once each and in order.
+- `gaps`, `free_part`, `widest_gap` and `covering_arc` answer as the table says, even in a tie. In a nonempty map, the gaps add up to exactly one period.
+- `rotate` and `mirror` move every entry and keep its width. Rotating the map and a query together rotates the answer, if `ties_from` is rotated too, though `gaps` may then list another gap first.
+- The package's arithmetic never overflows, and every call ends. No call with valid arguments panics, short of running out of memory. For `book`, `rebook`, `put` and `remove` that's proved up to 2^47 entries, and for `of_pairs` it's only tested.
 
-The one call of `panic` that `stet add` reports is a SortedMap's limit of 2^48 entries, which would take petabytes of memory to reach. It also reports guards that could panic and loops that may not terminate, since it doesn't use the package's claims. The proofs above rule those out.
+The proofs are checked for Int values, with an `update` that overwrites the value, and for Text in the calls that the demo makes. They rely on the claims of Stet's `sorted` library.
 
-**Where the proofs stop.** They're checked for maps whose values are Ints, with an `update` that overwrites the value. The claims on the calls that the demo makes are also checked for Text values. They rely on the claims of Stet's `sorted` library.
+They also cover the guards and loops that `stet add` reports, since that command doesn't use the package's claims. The `panic` is a SortedMap's limit of 2^48 entries, which would take petabytes to reach.
 
-In this folder, `stet prove` prints "Not proved, since this program doesn't build their code" for the loops in `of_pairs` and `find_room`. That only means that a program here, such as the demo, doesn't call them. Both are proved with the package itself.
+## What's only tested
+- The defaults in the table are only tested, as are other kinds of `update`, and that `rebook` keeps a value that can't be copied.
+- No cost is proved. Time limits on maps of half a million entries catch a call that needlessly visits every entry, or that slows with a width. The figures under Speed are only measured.
+- Releasing a program is tested with eleven kinds of value, and releasing a library is tested for Python and JavaScript.
+
+The tests also compare the map's answers with those of two slow models.
 
 ## Proofs in your own program
-Releasing a program or a library that uses the map takes no extra step, and proves nothing about the package unless your own claims or `must` lines need it. Those can rely on the claims of each call in circle_map.stet. This one is proved as it stands:
+Releasing a program or a library that uses the map takes no extra step, and proves nothing about the package unless your own claims or `must` lines need it. Those can rely on the claims of each call, in circle_map.stet and calls/, and use the terms in definitions.stet. This one is proved as it stands:
 
 ```stet
 fn add_shift(edit rota: CircleMap<Text>, width: Int) {
@@ -167,15 +176,4 @@ These are the limits:
 - To claim that a call of `book`, `rebook`, `put` or `remove` never panics, require `map.size() <= 1 << 47`.
 - **Code that says `must not panic` can't call those four, or `of_pairs`.** Stet refuses any code that adds to a SortedMap under that line, because of its limit of 2^48 entries. Write `must only panic explicitly` there instead, which works with every call, as `must terminate` does.
 
-## What's only tested
-- The defaults in the table above, and an `update` that edits a value some other way.
-- That `rotate`, `mirror`, `widest_gap`, `covering_arc`, `put`, `remove`, the searches and the start of an iterator don't visit every entry. test/large_map.stet calls each half a million times on a map of as many keys, and fails if that takes over a minute. That part normally takes about 8 seconds.
-- That `book`, `free_part` and a `find_room` that finds nothing don't either, and that no cost grows with a width. The script gives those another minute, on half a million entries that each cover trillions of positions.
-- That `rebook` doesn't visit every entry, and that its cost doesn't grow with a width or the distance moved. The script gives it a third minute, to move each of those entries past some 100,000 others and lengthen it.
-- That `rebook` keeps a value that can't be copied, and doesn't run its cleanup.
-- That `of_pairs` doesn't panic or slow down on a long list. The script gives it a million pairs, within the first minute.
-- That a program that makes every call can be released, with each of eleven kinds of value, and that a library can be released for Python and JavaScript. The scripts in test/ add the package to new projects, and release those.
-- That a user's own claims and `must` lines can be proved from the package's claims. The scripts in test/ try that for Text. Those in slow/ try the other kinds and more claims, so run them from this folder after you change a claim or a proof.
-- That a map whose widths are all 1 answers as it did before entries had widths. It's compared with the slow model from that time, which is unchanged.
-
-The tests also compare each query with a slow model that has widths: after random changes on circles up to the largest period, and for every way to book a circle of up to 5 positions and then rebook one entry. The other figures under Speed are only measured.
+To work on the package itself, start with AGENTS.md.
